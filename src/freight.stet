@@ -1,0 +1,92 @@
+// Packs an order into whole cartons, and works out the forwarder's bill for them.
+import ./numbers { Cny, Cost, Count, Kg, Weight, plus, rounded_up, times }
+
+pub type Cm = Decimal(1)
+pub type Length = Cm where it > 0
+
+// Three places, so that a rate times a weight is exactly a Cny.
+pub type CnyPerKg = Decimal(3)
+pub type FreightRate = CnyPerKg where it >= 0
+pub type BandStart = Kg where it >= 0
+
+// `weight` is the gross weight of a full carton.
+pub data Carton { pieces: Count, weight: Weight, length: Length, width: Length, height: Length }
+
+// A shipment of at least `from` pays `flat`, and `per_kg` on all of its weight.
+pub data Band { from: BandStart, per_kg: FreightRate, flat: Cost = 0 }
+
+// Bands may be in any order. One starts at 0, so that every weight has a band.
+pub type Bands = List<Band> where it.any(band => band.from == 0)
+
+pub data Tariff {
+  cm3_per_kg: Count,  // The volumetric divisor: this much space is charged as one kilogram.
+  weight_step: Weight,
+  bands: Bands,
+  minimum: Cost,
+}
+
+pub data Shipment { cartons: Count, chargeable: Weight, freight: Cost }
+
+// Whether a charge for `grams` pays for both the weight and the space of that many full cartons.
+pub spec fn covers(grams: Int, cartons: Int, carton: Carton, tariff: Tariff) -> Bool {
+  mm3 = carton.length.units * carton.width.units * carton.height.units
+  grams >= cartons * carton.weight.units and grams * tariff.cm3_per_kg >= cartons * mm3
+}
+
+fn chargeable_weight(cartons: Count, carton: Carton, tariff: Tariff) -> Weight {
+  claim if succeeds {
+    result.units % tariff.weight_step.units == 0
+      and covers(result.units, cartons, carton, tariff)
+      and not covers(result.units - tariff.weight_step.units, cartons, carton, tariff)
+  }
+
+  gross_grams = times(cartons, carton.weight.units)
+  mm3 = times(times(carton.length.units, carton.width.units), carton.height.units)
+
+  // A cm³ for each kilogram is also a mm³ for each gram.
+  volume_grams = times(cartons, mm3).ceil_div(tariff.cm3_per_kg)
+  Kg.units(rounded_up(max(gross_grams, volume_grams), tariff.weight_step.units))
+}
+
+fn Tariff.band_for(self, weight: Weight) -> Band {
+  claim @bands.has(result) and result.from <= weight
+  claim every band in @bands { band.from <= result.from or band.from > weight }
+
+  @bands.filter(band => band.from <= weight).max_by(band => band.from)
+    else panic("one band starts at 0")
+}
+
+pub fn Tariff.charge(self, weight: Weight) -> Cost {
+  claim if succeeds {
+    spec band = @band_for(weight)
+    result.units == max(band.flat.units + band.per_kg.units * weight.units, @minimum.units)
+  }
+
+  band = @band_for(weight)
+  max(Cny.units(plus(band.flat.units, times(band.per_kg.units, weight.units))), @minimum)
+}
+
+// Whether `shipment` is the fewest cartons that hold the order, charged as if all were full, at the
+// first weight step that covers them.
+pub spec fn is_shipment(shipment: Shipment, quantity: Int, carton: Carton, tariff: Tariff) -> Bool {
+  grams = shipment.chargeable.units
+  (shipment.cartons - 1) * carton.pieces < quantity <= shipment.cartons * carton.pieces
+    and grams % tariff.weight_step.units == 0
+    and covers(grams, shipment.cartons, carton, tariff)
+    and not covers(grams - tariff.weight_step.units, shipment.cartons, carton, tariff)
+}
+
+pub fn ship(quantity: Count, carton: Carton, tariff: Tariff) -> Shipment {
+  claim if succeeds { is_shipment(result, quantity, carton, tariff) }
+  claim if succeeds { result.freight == tariff.charge(result.chargeable) }
+
+  cartons = quantity.ceil_div(carton.pieces)
+  chargeable = chargeable_weight(cartons, carton, tariff)
+  Shipment { cartons, chargeable, freight: tariff.charge(chargeable) }
+}
+
+// Leaving a carton part empty never saves any freight.
+pub proof fn part_filled_ships_as_full(part: Count, full: Count, carton: Carton, tariff: Tariff) {
+  require full % carton.pieces == 0, full - carton.pieces < part <= full
+  claim if ship(full, carton, tariff) returns whole { ship(part, carton, tariff) == whole }
+}
