@@ -1,0 +1,93 @@
+// The buyer's side of a quote: which prices can be printed, and the total that a price comes to.
+import ./numbers { Count, plus, rounded_up, times }
+
+pub type Money = Decimal(6)  // An amount in the buyer's currency.
+pub type Price = Money where it > 0
+pub type Total = Money where it >= 0
+pub type Places = Int where 0 <= it <= 6
+
+pub table Rounding | word: Str {
+  half_up          | "half-up"
+  half_even        | "half-even"
+  up               | "up"
+  down             | "down"
+}
+
+// What has been agreed about the numbers on an invoice.
+pub data Invoicing { price_places: Places, total_places: Places, rounding: Rounding }
+
+// The gap between neighboring amounts that have this many decimals, in Money's units.
+pub table tick(places: Places) -> Count {
+  0    => 1_000_000
+  1    => 100_000
+  2    => 10_000
+  3    => 1000
+  4    => 100
+  5    => 10
+  else => 1
+}
+
+pub fn Invoicing.can_print(self, price: Price) -> Bool { price.units % tick(@price_places) == 0 }
+
+// Whether `total` is `amount` under the agreed rounding. Both are in Money's units.
+pub spec fn Invoicing.rounds_to(self, amount: Int, total: Int) -> Bool {
+  step = tick(@total_places)
+  gain = total - amount
+  total % step == 0 and match @rounding {
+    :half_up => -step < 2 * gain <= step
+    :half_even => -step < 2 * gain < step or (2 * gain.abs() == step and total / step % 2 == 0)
+    :up => 0 <= gain < step
+    :down => -step < gain <= 0
+  }
+}
+
+// Returns the least amount that rounds to `total`, which is a whole number of ticks.
+fn Invoicing.least_amount_for(self, total: Count) -> Int {
+  step = tick(@total_places)
+  total - match @rounding {
+    :half_up => step / 2
+    :half_even => if total / step % 2 == 0 { step / 2 } else { (step - 1) / 2 }
+    :up => step - 1
+    :down => 0
+  }
+}
+
+pub fn Invoicing.total(self, price: Price, quantity: Count) -> Total {
+  claim if succeeds { @rounds_to(price.units * quantity, result.units) }
+
+  amount = times(price.units, quantity)
+  step = tick(@total_places)
+  ticks = amount / step
+  left_over = amount % step
+  rounds_up = match @rounding {
+    :half_up => 2 * left_over >= step
+    :half_even => 2 * left_over > step or (2 * left_over == step and ticks % 2 == 1)
+    :up => left_over > 0
+    :down => false
+  }
+
+  Money.units(times(plus(ticks, Int(rounds_up)), step))
+}
+
+// Returns the lowest printable price whose rounded total is at least `needed`.
+pub fn Invoicing.lowest_price(self, needed: Price, quantity: Count) -> Price {
+  claim if succeeds { @can_print(result) }
+  claim if succeeds {
+    every price: Price, total: Total {
+      if @can_print(price) and @rounds_to(price.units * quantity, total.units) {
+        (total >= needed) == (price >= result)
+      }
+    }
+  }
+
+  amount = @least_amount_for(rounded_up(needed.units, tick(@total_places)))
+  Money.units(rounded_up(amount.ceil_div(quantity), tick(@price_places)))
+}
+
+// Writes an amount with exactly this many decimals. It never drops a digit that isn't 0.
+pub fn printed(amount: Money, places: Places) -> Text {
+  require amount.units % tick(places) == 0
+
+  text = amount.text()
+  text[..text.size - (Money.places - places)].trim_suffix(".").with_commas()
+}
