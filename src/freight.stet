@@ -56,29 +56,32 @@ fn Tariff.band_for(self, weight: Weight) -> Band {
     else panic("one band starts at 0")
 }
 
-pub fn Tariff.charge(self, weight: Weight) -> Cost {
-  claim if succeeds {
-    spec band = @band_for(weight)
-    result.units == max(band.flat.units + band.per_kg.units * weight.units, @minimum.units)
-  }
+// The forwarder's bill for this weight, in Cny's units.
+pub spec fn Tariff.bill(self, weight: Weight) -> Int {
+  band = @band_for(weight)
+  max(band.flat.units + band.per_kg.units * weight.units, @minimum.units)
+}
+
+fn Tariff.charge(self, weight: Weight) -> Cost {
+  claim if succeeds { result.units == @bill(weight) }
 
   band = @band_for(weight)
   max(Cny.units(plus(band.flat.units, times(band.per_kg.units, weight.units))), @minimum)
 }
 
 // Whether `shipment` is the fewest cartons that hold the order, charged as if all were full, at the
-// first weight step that covers them.
+// first weight step that covers them, and billed for that weight.
 pub spec fn is_shipment(shipment: Shipment, quantity: Int, carton: Carton, tariff: Tariff) -> Bool {
   grams = shipment.chargeable.units
   (shipment.cartons - 1) * carton.pieces < quantity <= shipment.cartons * carton.pieces
     and grams % tariff.weight_step.units == 0
     and covers(grams, shipment.cartons, carton, tariff)
     and not covers(grams - tariff.weight_step.units, shipment.cartons, carton, tariff)
+    and shipment.freight.units == tariff.bill(shipment.chargeable)
 }
 
 pub fn ship(quantity: Count, carton: Carton, tariff: Tariff) -> Shipment {
   claim if succeeds { is_shipment(result, quantity, carton, tariff) }
-  claim if succeeds { result.freight == tariff.charge(result.chargeable) }
 
   cartons = quantity.ceil_div(carton.pieces)
   chargeable = chargeable_weight(cartons, carton, tariff)

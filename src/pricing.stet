@@ -1,0 +1,154 @@
+// What an order costs, what a price earns on it, and the lowest price that earns enough.
+import ./freight { Carton, Shipment, Tariff }
+import ./invoice { Invoicing, Money, Price, Total }
+import ./numbers { Cny, Cost, Count, TooLarge, plus, times }
+
+pub type Percent = Decimal(2)
+pub type Share = Percent where 0 <= it < 100
+
+// What one unit of the buyer's currency brings in.
+pub type CnyPerUnit = Decimal(8)
+pub type Rate = CnyPerUnit where it > 0
+pub type PositiveCost = Cny where it > 0
+
+// Costs are in CNY and the buyer pays in another currency, so the lowest rate is the worst.
+pub data Rates { worst: Rate, best: Rate } where worst <= best
+
+// Both are shares of the invoice total, and something has to be left to pay the costs with.
+pub data Shares { commission: Share, min_margin: Share }
+  where commission.units + min_margin.units < whole
+
+// 100% in Percent's units, and a rate of 1 in CnyPerUnit's.
+const whole = 10_000
+const par = 100_000_000
+
+pub data Terms {
+  piece_cost: PositiveCost,
+  carton_cost: Cost,
+  order_cost: Cost,
+  carton: Carton,
+  tariff: Tariff,
+  shares: Shares,
+  rates: Rates,
+  invoicing: Invoicing,
+}
+
+// A quantity at a price. Only this module can make one, so its figures always belong together.
+pub type Deal {
+  pub readonly quantity: Count,
+  pub readonly price: Price,
+  pub readonly total: Total,
+  pub readonly shipment: Shipment,
+  pub readonly cost: PositiveCost,
+}
+
+Deal is Equal
+
+// Whether, once `total` is changed into CNY and the commission and `cost` are paid from it, at
+// least `margin` of it is left. Every number is in its type's units.
+pub spec fn Terms.leaves(self, margin: Int, total: Int, rate: Int, cost: Int) -> Bool {
+  revenue = total * rate
+  profit = revenue * whole - revenue * @shares.commission.units - cost * par * whole
+  profit >= revenue * margin
+}
+
+// Whether the deal earns the minimum margin at the worst rate.
+pub spec fn Terms.earns_enough(self, deal: Deal) -> Bool {
+  @leaves(@shares.min_margin.units, deal.total.units, @rates.worst.units, deal.cost.units)
+}
+
+// Whether the deal's cartons, freight, cost and total are right for its quantity and price.
+pub spec fn Terms.adds_up(self, deal: Deal) -> Bool {
+  freight.is_shipment(deal.shipment, deal.quantity, @carton, @tariff)
+    and deal.cost.units
+      == @piece_cost.units * deal.quantity
+        + @carton_cost.units * deal.shipment.cartons
+        + @order_cost.units
+        + deal.shipment.freight.units
+    and @invoicing.rounds_to(deal.price.units * deal.quantity, deal.total.units)
+}
+
+fn Terms.cost(self, quantity: Count, shipment: Shipment) -> PositiveCost {
+  goods = times(@piece_cost.units, quantity)
+  packing = times(@carton_cost.units, shipment.cartons)
+  Cny.units(plus(plus(goods, packing), plus(@order_cost.units, shipment.freight.units)))
+}
+
+// Solves `total * rate * share == cost`, rounding up. Given the share in Percent's units as the
+// divisor, it returns the total in Money's units, and given the total, it returns the share.
+fn divide_cost(cost: PositiveCost, rate: Rate, divisor: Count) -> Count {
+  claim if succeeds {
+    (result - 1) * rate.units * divisor < cost.units * par * whole <= result * rate.units * divisor
+  }
+
+  exact =
+    (i128(cost.units) * par * whole).div_round(i128(rate.units) * divisor, :ceiling) else never
+  Int.of(exact) else fail TooLarge {}
+}
+
+// Returns the least total that earns the minimum margin at the worst rate.
+fn Terms.needed_total(self, cost: PositiveCost) -> Price {
+  claim if succeeds {
+    every total: Total {
+      (total >= result)
+        == @leaves(@shares.min_margin.units, total.units, @rates.worst.units, cost.units)
+    }
+  }
+
+  left_for_costs = whole - @shares.commission.units - @shares.min_margin.units
+  Money.units(divide_cost(cost, @rates.worst, left_for_costs))
+}
+
+pub fn Terms.deal(self, quantity: Count, price: Price) -> Deal {
+  claim if succeeds {
+    result.quantity == quantity and result.price == price and @adds_up(result)
+  }
+
+  shipment = freight.ship(quantity, @carton, @tariff)
+  total = @invoicing.total(price, quantity)
+  Deal { quantity, price, total, shipment, cost: @cost(quantity, shipment) }
+}
+
+pub fn Terms.accepts(self, deal: Deal) -> Bool {
+  claim if succeeds { result == @earns_enough(deal) }
+
+  deal.total >= @needed_total(deal.cost)
+}
+
+// Returns the deal at the lowest printable price that earns the minimum margin.
+pub fn Terms.quote(self, quantity: Count) -> Deal {
+  claim if succeeds { result.quantity == quantity and @adds_up(result) }
+  claim if succeeds { @invoicing.can_print(result.price) and @earns_enough(result) }
+  claim if succeeds {
+    every lower: Price {
+      if lower < result.price and @invoicing.can_print(lower) {
+        if @deal(quantity, lower) returns cheaper { not @earns_enough(cheaper) }
+      }
+    }
+  }
+
+  cost = @cost(quantity, freight.ship(quantity, @carton, @tariff))
+  @deal(quantity, @invoicing.lowest_price(@needed_total(cost), quantity))
+}
+
+// Returns the deal's margin at this rate, rounded down, or none if its total rounds to nothing.
+pub fn Terms.margin(self, deal: Deal, rate: Rate) -> Percent? {
+  claim if succeeds { (result is none) == (deal.total == 0) }
+  claim if succeeds and result is some(margin) {
+    @leaves(margin.units, deal.total.units, rate.units, deal.cost.units)
+      and not @leaves(margin.units + 1, deal.total.units, rate.units, deal.cost.units)
+  }
+
+  total = try Count.of(deal.total.units)
+  Percent.units(whole - @shares.commission.units - divide_cost(deal.cost, rate, total))
+}
+
+// A quote never loses money, and keeps its margin, wherever the rate ends up in the stated range.
+pub proof fn quote_is_safe_at_every_rate(terms: Terms, quantity: Count, rate: Rate) {
+  require terms.rates.worst <= rate <= terms.rates.best
+
+  claim if terms.quote(quantity) returns deal {
+    deal.total.units * rate.units >= deal.cost.units * par
+      and terms.leaves(terms.shares.min_margin.units, deal.total.units, rate.units, deal.cost.units)
+  }
+}
