@@ -1,0 +1,208 @@
+// Reads a cost sheet, which has a line of the form `name = value` for each setting.
+import ./freight { Band, Bands, BandStart, Carton, Cm, CnyPerKg, FreightRate, Length, Tariff }
+import ./invoice { Invoicing, Places, Rounding }
+import ./numbers { Cny, Cost, Count, Kg, Weight }
+import ./pricing { CnyPerUnit, Percent, PositiveCost, Rate, Rates, Share, Shares, Terms }
+
+pub data Sheet { item: Text, currency: Text, terms: Terms, ladder: List<Count> }
+
+// `line` is none if the mistake is in the sheet as a whole.
+pub data Mistake { line: Int?, message: Text }
+
+table Setting     | expected: Str {
+  item            | "the name of the goods"
+  currency        | "the buyer's currency, such as USD"
+  piece_cost      | "an amount of CNY above 0, with up to 6 decimals"
+  carton_cost     | "an amount of CNY from 0 up, with up to 6 decimals"
+  order_cost      | "an amount of CNY from 0 up, with up to 6 decimals"
+  carton_pieces   | "a whole number above 0"
+  carton_kg       | "a weight above 0, with up to 3 decimals"
+  carton_cm       | "three lengths above 0, with up to 1 decimal, as in 40 30 25.5"
+  cm3_per_kg      | "a whole number above 0, such as 6000"
+  weight_step_kg  | "a weight above 0, with up to 3 decimals"
+  freight_band    | "a first kg and CNY a kg, with up to 3 decimals, and then any flat charge"
+  freight_minimum | "an amount of CNY from 0 up, with up to 6 decimals"
+  commission      | "from 0% to 99.99%, with its % sign"
+  min_margin      | "from 0% to 99.99%, with its % sign"
+  exchange_rates  | "one or two rates above 0, with up to 8 decimals, as in 6.90 7.30"
+  price_decimals  | "a whole number from 0 to 6"
+  total_decimals  | "a whole number from 0 to 6"
+  total_rounding  | "half-up, half-even, up or down"
+  ladder          | "one or more quantities above 0, with spaces between them"
+}
+
+fn Setting.word(self) -> Text { @name.replace("_", "-") }
+
+type Entry { setting: Setting, line: Int, value: Text }
+
+fn Entry.mistake(self, complaint: Str) -> Mistake {
+  Mistake { line: @line, message: "{@setting.word()} {complaint}" }
+}
+
+fn Entry.parse<T: Owned>(self, parser: fn(Str) -> T?) -> T {
+  parser(@value) else fail @mistake("must be {@setting.expected}")
+}
+
+type Entries { list: List<Entry> }
+
+fn Entries.from_text(text: Str) -> Entries {
+  var list = List<Entry>()
+
+  // Notepad may start a file with a byte-order mark.
+  for index, raw in text.trim_prefix("\u{feff}").lines() {
+    line = index + 1
+
+    // Only a whole line is a comment, since zippers have names like "#5 nylon".
+    if raw.is_blank() or raw.trim().starts_with("#") { continue }
+    (name, some(value)) = raw.cut('=') else fail Mistake { line, message: "expected name = value" }
+    setting = Setting.all.first_where(known => known.word() == name.trim())
+      else fail Mistake { line, message: "there's no setting called \"{name.trim()}\"" }
+    list.push(Entry { setting, line, value: value.trim() })
+  }
+
+  Entries { list }
+}
+
+// No setting has a default, since a forgotten cost would come out of the margin.
+fn Entries.at_least_one(self, setting: Setting) -> List<Entry> {
+  found = @list.filter(entry => entry.setting == setting)
+  if found.is_empty() {
+    fail Mistake { line: none, message: "{setting.word()} is missing: give {setting.expected}" }
+  }
+
+  found
+}
+
+fn Entries.get<T: Owned>(self, setting: Setting, parser: fn(Str) -> T?) -> T {
+  found = @at_least_one(setting)
+  if found.get(1) is some(again) {
+    fail again.mistake("was already set on line {found[0].line}")
+  }
+
+  found[0].parse(parser)
+}
+
+fn Entries.bands(self) -> Bands {
+  var bands = Map<Int, Band>()
+  for entry in @at_least_one(:freight_band) {
+    band = entry.parse(parse_band)
+    if bands.has(band.from.units) { fail entry.mistake("starts at the same weight as another") }
+    bands[band.from.units] = band
+  }
+
+  Bands.of(bands.values())
+    else fail Mistake { line: none, message: "one freight-band must start at 0 kg" }
+}
+
+fn Entries.carton(self) -> Carton {
+  pieces = @get(:carton_pieces, parse_count)
+  weight = @get(:carton_kg, parse_weight)
+  (length, width, height) = @get(:carton_cm, parse_size)
+  Carton { pieces, weight, length, width, height }
+}
+
+fn Entries.tariff(self) -> Tariff {
+  Tariff {
+    cm3_per_kg: @get(:cm3_per_kg, parse_count),
+    weight_step: @get(:weight_step_kg, parse_weight),
+    bands: @bands(),
+    minimum: @get(:freight_minimum, parse_cost),
+  }
+}
+
+fn Entries.shares(self) -> Shares {
+  commission = @get(:commission, parse_share)
+  min_margin = @get(:min_margin, parse_share)
+  if commission + min_margin >= 100 {
+    fail Mistake { line: none, message: "commission and min-margin must add up to less than 100%" }
+  }
+
+  Shares { commission, min_margin }
+}
+
+fn Entries.invoicing(self) -> Invoicing {
+  Invoicing {
+    price_places: @get(:price_decimals, parse_places),
+    total_places: @get(:total_decimals, parse_places),
+    rounding: @get(:total_rounding, parse_rounding),
+  }
+}
+
+pub fn parse(text: Str) -> Sheet {
+  entries = Entries.from_text(text)
+  Sheet {
+    item: entries.get(:item, parse_name),
+    currency: entries.get(:currency, parse_name),
+    terms: Terms {
+      piece_cost: entries.get(:piece_cost, value => PositiveCost.of(try Cny.read(value))),
+      carton_cost: entries.get(:carton_cost, parse_cost),
+      order_cost: entries.get(:order_cost, parse_cost),
+      carton: entries.carton(),
+      tariff: entries.tariff(),
+      shares: entries.shares(),
+      rates: entries.get(:exchange_rates, parse_rates),
+      invoicing: entries.invoicing(),
+    },
+    ladder: entries.get(:ladder, parse_ladder),
+  }
+}
+
+// Commas have to be between thousands, so that a slip like 20,00 isn't read as 2000.
+pub fn parse_count(text: Str) -> Count? {
+  count = try Count.of(try text.replace(",", "").parse_digits(10))
+  if text.has(',') and text != count.with_commas() { return none }
+  count
+}
+
+fn parse_name(text: Str) -> Text? {
+  if text.is_empty() { none } else { text }
+}
+
+fn parse_cost(text: Str) -> Cost? { Cost.of(try Cny.read(text)) }
+fn parse_weight(text: Str) -> Weight? { Weight.of(try Kg.read(text)) }
+fn parse_length(text: Str) -> Length? { Length.of(try Cm.read(text)) }
+fn parse_rate(text: Str) -> Rate? { Rate.of(try CnyPerUnit.read(text)) }
+fn parse_places(text: Str) -> Places? { Places.of(try text.parse_digits(10)) }
+fn parse_rounding(text: Str) -> Rounding? { Rounding.all.first_where(way => way.word == text) }
+
+// The sign is required, so that 0.15 can't be meant as 15% and read as 0.15%.
+fn parse_share(text: Str) -> Share? {
+  Share.of(try Percent.read((try text.strip_suffix("%")).trim()))
+}
+
+fn parse_words<T: Owned>(text: Str, parser: fn(Str) -> T?) -> List<T>? {
+  var values = List<T>()
+  for word in text.words() { values.push(try parser(word)) }
+  values
+}
+
+fn parse_size(text: Str) -> (Length, Length, Length)? {
+  [length, width, height] = try parse_words(text, parse_length) else return none
+  (length, width, height)
+}
+
+fn parse_rates(text: Str) -> Rates? {
+  match try parse_words(text, parse_rate) {
+    [only] => Rates { worst: only, best: only }
+    [a, b] => Rates { worst: min(a, b), best: max(a, b) }
+    else => none
+  }
+}
+
+fn parse_band(text: Str) -> Band? {
+  (from, per_kg, flat) = match text.words().list() {
+    [from, per_kg] => (from, per_kg, "0")
+    [from, per_kg, flat] => (from, per_kg, flat)
+    else => return none
+  }
+
+  Band {
+    from: try BandStart.of(try Kg.read(from)),
+    per_kg: try FreightRate.of(try CnyPerKg.read(per_kg)),
+    flat: try parse_cost(flat),
+  }
+}
+
+fn parse_ladder(text: Str) -> List<Count>? {
+  if text.is_empty() { none } else { parse_words(text, parse_count) }
+}

@@ -1,0 +1,104 @@
+const buttons_file: [u8] = embed "../examples/buttons.quote"
+
+fn buttons() -> Text { buttons_file.utf8_lossy() }
+
+// Returns the example sheet, with this line in place of the first that has the same name.
+fn with_line(line: Str) -> Text {
+  name = line.cut('=').0
+  before = buttons().lines().first_where(each => each.starts_with(name)) else panic("no {name}")
+  buttons().replace(before, line)
+}
+
+fn complaint(text: Str) -> Text {
+  _ = parse(text) catch mistake { return "{mistake.line else 0}: {mistake.message}" }
+  "none"
+}
+
+test "every setting goes to its own place" {
+  expect parse(buttons()) == Sheet {
+    item: "18L resin shirt button",
+    currency: "USD",
+    terms: Terms {
+      piece_cost: 0.0235,
+      carton_cost: 6.5,
+      order_cost: 180,
+      carton: Carton { pieces: 20_000, weight: 11.2, length: 40, width: 30, height: 25 },
+      tariff: Tariff {
+        cm3_per_kg: 6000,
+        weight_step: 0.5,
+        bands: [
+          Band { from: 0, per_kg: 42 },
+          Band { from: 45, per_kg: 33 },
+          Band { from: 100, per_kg: 27.5 },
+        ],
+        minimum: 320,
+      },
+      shares: Shares { commission: 3, min_margin: 15 },
+      rates: Rates { worst: 6.9, best: 7.3 },
+      invoicing: Invoicing { price_places: 4, total_places: 2, rounding: :half_up },
+    },
+    ladder: [10_000, 20_000, 50_000, 80_000, 200_000, 1_000_000],
+  }
+}
+
+expect parse("\u{feff}" + buttons().replace("\n", "\r\n")) == parse(buttons())
+expect parse(with_line("exchange-rates = 7.30 6.90")) == parse(buttons())
+expect parse(with_line("exchange-rates = 7")).terms.rates == Rates { worst: 7, best: 7 }
+expect parse(with_line("item = #5 尼龙拉链")).item == "#5 尼龙拉链"
+expect parse(with_line("freight-band = 0 42 15.5")).terms.tariff.bands[0].flat == 15.5
+
+test "a value that's out of range, or would have to be rounded, is refused" {
+  line = each(
+    "item =",
+    "piece-cost = 0",
+    "piece-cost = 0.0000001",
+    "carton-cost = -1",
+    "order-cost = 1,5",
+    "carton-pieces = 0",
+    "carton-pieces = 20,00",
+    "carton-pieces = 99999999999999999999",
+    "carton-kg = 0",
+    "carton-cm = 40 30",
+    "carton-cm = 40 30 0",
+    "cm3-per-kg = 0",
+    "weight-step-kg = 0",
+    "freight-band = 0",
+    "freight-band = 0 -1",
+    "freight-band = 0 1 2 3",
+    "commission = 0.03",
+    "commission = -1%",
+    "min-margin = 100%",
+    "exchange-rates = 0 7",
+    "exchange-rates = 6 7 8",
+    "price-decimals = 7",
+    "total-rounding = nearest",
+    "ladder =",
+    "ladder = 10 0",
+  )
+
+  expect complaint(with_line(line)).contains(": {line.cut('=').0}must be ")
+}
+
+test "no setting can be left out" {
+  word = each(Setting.all).word()
+  text = buttons().lines().filter(line => not line.starts_with(word)).join("\n")
+  expect complaint(text).starts_with("0: {word} is missing")
+}
+
+test "mistakes in the sheet as a whole" {
+  expect complaint("\nitem") == "2: expected name = value"
+  expect complaint("comission = 3%") == `1: there's no setting called "comission"`
+  expect complaint("item = a\nitem = b") == "2: item was already set on line 1"
+  expect complaint(with_line("freight-band = 1 42")) == "0: one freight-band must start at 0 kg"
+  expect complaint(with_line("freight-band = 45.0 42"))
+    == "17: freight-band starts at the same weight as another"
+  expect complaint(with_line("commission = 85%"))
+    == "0: commission and min-margin must add up to less than 100%"
+}
+
+test "a damaged sheet is read or refused, and never panics" (position: u16, new_byte: u8?) {
+  var bytes = copy buttons_file
+  at = Int(position) % bytes.size
+  if new_byte is some(byte) { bytes[at] = byte } else { bytes.truncate(at) }
+  _ = complaint(bytes.utf8_lossy())
+}
