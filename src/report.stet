@@ -1,0 +1,71 @@
+// Puts deals into words and tables.
+import printf
+import unicode
+import ./invoice
+import ./numbers { Cny }
+import ./pricing { Deal, Rate }
+import ./sheet { Sheet }
+
+fn rate_text(rate: Rate) -> Text { rate.text().without_trailing_zeros() }
+
+// Rounded up to a fen, so that a cost never looks lower than it is.
+fn cny_text(amount: Cny) -> Text {
+  fen = amount.units.ceil_div(10_000)
+  "{(fen / 100).with_commas()}.{(fen % 100).zero_pad(2)}"
+}
+
+fn price_text(sheet: Sheet, deal: Deal) -> Text {
+  invoice.printed(deal.price, sheet.terms.invoicing.price_places)
+}
+
+fn margin_text(sheet: Sheet, deal: Deal, rate: Rate) -> Text {
+  margin = sheet.terms.margin(deal, rate) else return "n/a"
+  "{margin.text().with_commas()}%"
+}
+
+fn heading(sheet: Sheet) -> Text {
+  currency = printf.replace_control_chars(sheet.currency)
+  "{printf.replace_control_chars(sheet.item)}, in {currency} a piece\n"
+    + "The minimum margin is {sheet.terms.shares.min_margin}% at the worst rate, "
+    + "{rate_text(sheet.terms.rates.worst)} CNY to the {currency}.\n"
+}
+
+fn aligned(rows: [List<Text>]) -> Text {
+  unicode.format_table(rows, List.filled(rows[0].size, unicode.Align.right))
+}
+
+fn deal_table(sheet: Sheet, deals: [Deal]) -> Text {
+  rates = sheet.terms.rates
+  var rows: List<List<Text>> = [
+    [
+      "Quantity",
+      "Cartons",
+      "Charged kg",
+      "Freight CNY",
+      "Cost CNY",
+      "Price",
+      "Total",
+      "Margin",
+      "At {rate_text(rates.best)}",
+    ],
+  ]
+  for deal in deals {
+    rows.push([
+      deal.quantity.with_commas(),
+      deal.shipment.cartons.with_commas(),
+      deal.shipment.chargeable.text().without_trailing_zeros().with_commas(),
+      cny_text(deal.shipment.freight),
+      cny_text(deal.cost),
+      price_text(sheet, deal),
+      invoice.printed(deal.total, sheet.terms.invoicing.total_places),
+      margin_text(sheet, deal, rates.worst),
+      margin_text(sheet, deal, rates.best),
+    ])
+  }
+
+  aligned(rows)
+}
+
+pub fn ladder(sheet: Sheet, quotes: [Deal]) -> Text {
+  "{heading(sheet)}\n{deal_table(sheet, quotes)}"
+}
