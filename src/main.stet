@@ -32,7 +32,7 @@ fn read_quantity(text: Str) -> Count {
 
 fn run_ladder(costs: Sheet, asked: [Text]) -> Text {
   quantities = if asked.is_empty() { copy costs.ladder } else { asked.map(read_quantity) }
-  report.ladder(costs, ladder.quotes(costs.terms, quantities))
+  report.ladder(costs, ladder.build(costs.terms, quantities))
 }
 
 fn run(command: Command) -> Text {

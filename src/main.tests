@@ -26,6 +26,15 @@ test "the sheet's ladder" with scenarios {
       200,000       10         112     3,080.00   8,025.00  0.0071  1,420.00  15.09%  19.58%
     1,000,000       50         560    15,400.00  39,405.00  0.0070  7,000.00  15.41%  19.88%
 
+    Each price is for its exact quantity.
+    If the buyer keeps a price and orders more, the margin collapses as another carton opens:
+
+     Price  Quoted for   First at   Margin   Worst at   Margin   Needs  Collapses
+    0.0101      20,000     20,001  -18.37%     20,001  -18.37%  0.0143          2
+    0.0079      80,000     80,001    6.63%     80,001    6.63%  0.0088          4
+    0.0071     200,000    200,001   11.80%    200,001   11.80%  0.0074         17
+    0.0070   1,000,000  1,000,001   14.74%  1,000,001   14.74%  0.0071         16
+
     """
   with_tool(() => {
     expect run_command("ladder buttons") == CommandResult { stdout: expected }
@@ -38,6 +47,13 @@ test "quantities on the command line replace the sheet's, sorted and without rep
     write_file("short", buttons().cut_text("ladder =").0 + "ladder = 5 7000")
     expect run_command("ladder buttons 7,000 5 7000") == run_command("ladder short")
     expect run_command("ladder short").exit_code == 0
+  })
+}
+
+test "a ladder with no collapse says so" with scenarios {
+  with_tool(() => {
+    expect run_command("ladder buttons 100").stdout
+      .ends_with("Opening another carton doesn't collapse the margin at any of them.\n")
   })
 }
 

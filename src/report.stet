@@ -2,6 +2,7 @@
 import printf
 import unicode
 import ./invoice
+import ./ladder { Rung }
 import ./numbers { Cny }
 import ./pricing { Deal, Rate }
 import ./sheet { Sheet }
@@ -66,6 +67,36 @@ fn deal_table(sheet: Sheet, deals: [Deal]) -> Text {
   aligned(rows)
 }
 
-pub fn ladder(sheet: Sheet, quotes: [Deal]) -> Text {
-  "{heading(sheet)}\n{deal_table(sheet, quotes)}"
+fn collapse_table(sheet: Sheet, rungs: [Rung]) -> Text {
+  worst_rate = sheet.terms.rates.worst
+  var rows: List<List<Text>> = [
+    ["Price", "Quoted for", "First at", "Margin", "Worst at", "Margin", "Needs", "Collapses"],
+  ]
+  for rung in rungs {
+    collapse = rung.collapse else continue
+    rows.push([
+      price_text(sheet, rung.quote),
+      rung.quote.quantity.with_commas(),
+      collapse.first.quantity.with_commas(),
+      margin_text(sheet, collapse.first, worst_rate),
+      collapse.worst.quantity.with_commas(),
+      margin_text(sheet, collapse.worst, worst_rate),
+      price_text(sheet, sheet.terms.quote(collapse.worst.quantity)),
+      collapse.count.with_commas(),
+    ])
+  }
+
+  aligned(rows)
+}
+
+pub fn ladder(sheet: Sheet, rungs: [Rung]) -> Text {
+  collapses = if rungs.all(rung => rung.collapse is none) {
+    "Opening another carton doesn't collapse the margin at any of them.\n"
+  } else {
+    "If the buyer keeps a price and orders more, the margin collapses as another carton opens:\n\n"
+      + collapse_table(sheet, rungs)
+  }
+
+  "{heading(sheet)}\n{deal_table(sheet, rungs.map(rung => rung.quote))}\n"
+    + "Each price is for its exact quantity.\n{collapses}"
 }

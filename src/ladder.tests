@@ -1,0 +1,32 @@
+import ./freight { Band, Tariff }
+import ./samples { plain }
+
+// Returns the first and the worst quantity, and the count, for the lowest rung.
+fn lowest_collapse(terms: Terms, quantities: [Count]) -> (Int, Int, Int)? {
+  collapse = try build(terms, quantities)[0].collapse
+  (collapse.first.quantity, collapse.worst.quantity, collapse.count)
+}
+
+expect build(plain, [30, 10, 30, 20]).map(rung => rung.quote.quantity) == [10, 20, 30]
+expect build(plain, []).is_empty()
+
+test "the piece that opens a carton collapses the margin" {
+  // By the third carton, there are enough pieces to share the order's cost.
+  expect lowest_collapse(plain, [1000, 9000]) == (1001, 1001, 1)
+}
+
+test "a price isn't tried on the next rung" {
+  expect lowest_collapse(plain, [1000, 1001]) is none
+  expect lowest_collapse(plain, [1000, 1002]) == (1001, 1001, 1)
+}
+
+test "the top rung is tried on up to twice its cartons" {
+  no_order_cost = Terms { ..plain, order_cost: 0 }
+  expect lowest_collapse(no_order_cost, [3000]) == (3001, 3001, 3)
+}
+
+test "a dearer band makes a later carton the worst" {
+  bands = [Band { from: 0, per_kg: 10 }, Band { from: 50, per_kg: 30 }]
+  dearer = Terms { ..plain, tariff: Tariff { ..plain.tariff, bands } }
+  expect lowest_collapse(dearer, [1000, 7000]) == (1001, 4001, 4)
+}
