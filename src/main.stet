@@ -2,21 +2,27 @@
 import cli
 import io
 import system
+import ./invoice { Money, Price }
 import ./ladder
 import ./numbers { Count, TooLarge }
+import ./offer { Unprintable }
 import ./report
 import ./sheet { Mistake, Sheet }
 
 // Prices tiny goods so that cartons, freight and rounding don't eat the margin.
 type Command =
   | ladder(sheet: cli.File, quantity: List<Text>)  // price these quantities, or else the sheet's
+  // judge a counteroffer; exits with 1 if refused
+  | offer(sheet: cli.File, quantity: Text, price: Text)
 
 Command is cli.Cli
 
+const exit_refused: u8 = 1
 const exit_bad_input: u8 = 2
 const exit_output_lost: u8 = 3
 
 data BadInput { message: Text }
+data Answer { text: Text, exit_code: u8 = 0 }
 
 fn read_sheet(file: cli.File) -> Sheet {
   sheet.parse(io.read_text(file.path())) catch Mistake { line, message } {
@@ -30,14 +36,34 @@ fn read_quantity(text: Str) -> Count {
     else fail BadInput { message: "a quantity must be a whole number above 0, not \"{text}\"" }
 }
 
-fn run_ladder(costs: Sheet, asked: [Text]) -> Text {
-  quantities = if asked.is_empty() { copy costs.ladder } else { asked.map(read_quantity) }
-  report.ladder(costs, ladder.build(costs.terms, quantities))
+fn parse_price(text: Str) -> Price? { Price.of(try Money.read(text)) }
+
+fn bad_price(costs: Sheet, text: Str) -> BadInput {
+  decimals = costs.terms.invoicing.price_places.with_noun("decimal", "decimals")
+  BadInput { message: "the price must be a number above 0 with up to {decimals}, not \"{text}\"" }
 }
 
-fn run(command: Command) -> Text {
+fn run_ladder(costs: Sheet, asked: [Text]) -> Answer {
+  quantities = if asked.is_empty() { copy costs.ladder } else { asked.map(read_quantity) }
+  Answer { text: report.ladder(costs, ladder.build(costs.terms, quantities)) }
+}
+
+fn run_offer(costs: Sheet, quantity: Count, price_text: Str) -> Answer {
+  price = parse_price(price_text) else fail bad_price(costs, price_text)
+  verdict = offer.judge(costs.terms, quantity, price) catch Unprintable {} {
+    fail bad_price(costs, price_text)
+  }
+
+  Answer {
+    text: report.offer(costs, verdict),
+    exit_code: if verdict.is_accepted { 0 } else { exit_refused },
+  }
+}
+
+fn run(command: Command) -> Answer {
   match command {
     :ladder(file, quantities) => run_ladder(read_sheet(file), quantities)
+    :offer(file, quantity, price) => run_offer(read_sheet(file), read_quantity(quantity), price)
   }
 }
 
@@ -47,7 +73,7 @@ fn complain(exit_code: u8, message: Str) -> u8 {
 
 fn main() -> u8 {
   command = cli.read<Command>("quote-guard") catch e { return cli.report(e) }
-  text = run(command) catch e {
+  answer = run(command) catch e {
     return complain(exit_bad_input, match e {
       BadInput(bad) => bad.message
       io.Error(unreadable) => "{unreadable}"
@@ -55,9 +81,9 @@ fn main() -> u8 {
     })
   }
 
-  io.with_stdout(add => add(text)) catch e {
+  io.with_stdout(add => add(answer.text)) catch e {
     return complain(exit_output_lost, "the output is incomplete: {e}")
   }
 
-  0
+  answer.exit_code
 }

@@ -57,6 +57,41 @@ test "a ladder with no collapse says so" with scenarios {
   })
 }
 
+test "an offer that earns the margin is accepted" with scenarios {
+  expected = """
+    18L resin shirt button, in USD a piece
+    The minimum margin is 15.00% at the worst rate, 6.9 CNY to the USD.
+
+    ACCEPT 20,000 at 0.0110. The lowest price for that quantity is 0.0101.
+
+    Quantity  Cartons  Charged kg  Freight CNY  Cost CNY   Price   Total  Margin  At 7.3
+      20,000        1        11.5       483.00  1,139.50  0.0110  220.00  21.93%  26.04%
+
+    """
+  with_tool(() => {
+    expect run_command("offer buttons 20000 0.011") == CommandResult { stdout: expected }
+  })
+}
+
+test "an offer that doesn't is refused, and exits with 1" with scenarios {
+  with_tool(() => {
+    result = run_command("offer buttons 20001 0.011")
+    expect result.exit_code == 1
+    expect result.stdout.contains(
+      "REFUSE 20,001 at 0.0110. The lowest price for that quantity is 0.0143."
+    )
+    expect run_command("offer buttons 1 0.0001").stdout.contains("0.0001   0.00     n/a     n/a")
+  })
+}
+
+test "a price that can't be printed isn't judged" with scenarios {
+  price = each("0.01105", "0", "-1", "cheap")
+  with_tool(() => {
+    expect run_command("offer buttons 20000 {price}")
+      == bad_input("the price must be a number above 0 with up to 4 decimals, not \"{price}\"")
+  })
+}
+
 test "a sheet's names can't send commands to the terminal" with scenarios {
   with_tool(() => {
     write_file("odd", buttons().replace("resin", "\u{1b}[2J").replace("= USD", "= \u{1b}[2J"))

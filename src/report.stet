@@ -4,6 +4,7 @@ import unicode
 import ./invoice
 import ./ladder { Rung }
 import ./numbers { Cny }
+import ./offer { Verdict }
 import ./pricing { Deal, Rate }
 import ./sheet { Sheet }
 
@@ -99,4 +100,12 @@ pub fn ladder(sheet: Sheet, rungs: [Rung]) -> Text {
 
   "{heading(sheet)}\n{deal_table(sheet, rungs.map(rung => rung.quote))}\n"
     + "Each price is for its exact quantity.\n{collapses}"
+}
+
+pub fn offer(sheet: Sheet, verdict: Verdict) -> Text {
+  quantity = verdict.offer.quantity.with_commas()
+  answer = if verdict.is_accepted { "ACCEPT" } else { "REFUSE" }
+  "{heading(sheet)}\n{answer} {quantity} at {price_text(sheet, verdict.offer)}. "
+    + "The lowest price for that quantity is {price_text(sheet, verdict.lowest)}.\n\n"
+    + deal_table(sheet, [verdict.offer])
 }
