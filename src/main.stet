@@ -55,7 +55,7 @@ fn run_offer(costs: Sheet, quantity: Count, price_text: Str) -> Answer {
   }
 
   Answer {
-    text: report.offer(costs, verdict),
+    text: report.counteroffer(costs, verdict),
     exit_code: if verdict.is_accepted { 0 } else { exit_refused },
   }
 }

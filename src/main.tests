@@ -84,6 +84,23 @@ test "an offer that doesn't is refused, and exits with 1" with scenarios {
   })
 }
 
+test "a refused offer comes with nearby quantities, or says that there are none" with scenarios {
+  suggestions = """
+    That price is acceptable at these nearby quantities:
+
+    Quantity  Cartons  Charged kg  Freight CNY  Cost CNY   Price   Total  Margin  At 7.3
+      20,000        1        11.5       483.00  1,139.50  0.0102  204.00  16.04%  20.48%
+      33,300        2        22.5       945.00  1,920.55  0.0102  339.66  15.05%  19.54%
+      40,000        2        22.5       945.00  2,078.00  0.0102  408.00  23.18%  27.23%
+
+    """
+  with_tool(() => {
+    expect run_command("offer buttons 25000 0.0102").stdout.ends_with(suggestions)
+    expect run_command("offer buttons 25000 0.005").stdout
+      .ends_with("No round quantity from 2,500 to 250,000 makes that price acceptable.\n")
+  })
+}
+
 test "a price that can't be printed isn't judged" with scenarios {
   price = each("0.01105", "0", "-1", "cheap")
   with_tool(() => {

@@ -102,10 +102,23 @@ pub fn ladder(sheet: Sheet, rungs: [Rung]) -> Text {
     + "Each price is for its exact quantity.\n{collapses}"
 }
 
-pub fn offer(sheet: Sheet, verdict: Verdict) -> Text {
+fn suggestions(sheet: Sheet, verdict: Verdict) -> Text {
+  if verdict.is_accepted { return "" }
+  if not verdict.suggestions.is_empty() {
+    return "\nThat price is acceptable at these nearby quantities:\n\n"
+      + deal_table(sheet, verdict.suggestions)
+  }
+
+  (least, greatest) = offer.nearby(verdict.offer.quantity)
+  "\nNo round quantity from {least.with_commas()} to {greatest.with_commas()} makes that price "
+    + "acceptable.\n"
+}
+
+pub fn counteroffer(sheet: Sheet, verdict: Verdict) -> Text {
   quantity = verdict.offer.quantity.with_commas()
   answer = if verdict.is_accepted { "ACCEPT" } else { "REFUSE" }
   "{heading(sheet)}\n{answer} {quantity} at {price_text(sheet, verdict.offer)}. "
     + "The lowest price for that quantity is {price_text(sheet, verdict.lowest)}.\n\n"
     + deal_table(sheet, [verdict.offer])
+    + suggestions(sheet, verdict)
 }
