@@ -45,6 +45,23 @@ END
 expect_exit 0 "$PROGRAM" ladder sheet
 expect_text out '280.00  0.0500   50.00  15.00%'
 
+expect_exit 0 "$PROGRAM" offer sheet 1000 0.05
+expect_text out ACCEPT
+
+expect_exit 1 "$PROGRAM" offer sheet 1001 0.05
+expect_text out '1,400'
+
+# A ladder tries each carton, and here there are ten million.
+expect_exit 0 "$PROGRAM" ladder sheet 10,000,000,000
+expect_text out '0.0133  133,000,000.00'
+
+# An offer's search is short whatever the quantity, even when it finds nothing.
+expect_exit 1 "$PROGRAM" offer sheet 9,990,000,000,000 0.0001
+expect_text out 'No round quantity'
+
+expect_exit 2 "$PROGRAM" ladder sheet 9223372036854775807
+expect_text err 'too large'
+
 expect_exit 2 "$PROGRAM" ladder missing
 expect_text err 'no such file or folder'
 

@@ -1,0 +1,166 @@
+#!/usr/bin/env python3
+"""Compares what the built program prints with a slow model in exact fractions, on random sheets."""
+import os
+import random
+import subprocess
+from collections import Counter
+from fractions import Fraction as F
+from math import ceil, floor
+
+ROUNDINGS = {"half-up": lambda x: floor(x + F(1, 2)), "half-even": round, "up": ceil, "down": floor}
+rng = random.Random(1)
+seen = Counter()
+
+
+def pick(choices):
+    return rng.choice(choices.split())
+
+
+class Sheet:
+    """Writes a random sheet to the file `sheet`, and works out what it should give."""
+
+    def __init__(self):
+        settings = {
+            "item": "Snap", "currency": "USD",
+            "piece-cost": pick("0.000731 0.02 0.0235 0.85"),
+            "carton-cost": pick("0 6.5"), "order-cost": pick("0 0 35.01 180"),
+            "carton-pieces": pick("1 144 500 20000"), "carton-kg": pick("0.013 2 11.2"),
+            "carton-cm": " ".join(pick("1 10 25.5 40") for _ in range(3)),
+            "cm3-per-kg": pick("1000 5000 6000"), "weight-step-kg": pick("0.001 0.5 1 10"),
+            "freight-minimum": pick("0 0 320"),
+            "commission": pick("0% 3% 12.55%"), "min-margin": pick("0% 15% 40.01%"),
+            "exchange-rates": f"{pick('0.0461 6.9 7')} {pick('5 7 7.31234567')}",
+            "price-decimals": pick("0 2 3 4 4 5 6"), "total-decimals": pick("0 1 2 2 3 6"),
+            "total-rounding": rng.choice(list(ROUNDINGS)), "ladder": "1",
+        }
+        starts = ["0"] + rng.sample(["2", "10.5", "45", "100"], rng.randrange(4))
+        bands = [(start, pick("0 1.125 27.5 42"), pick("0 0 15")) for start in starts]
+        rng.shuffle(bands)
+        with open("sheet", "w") as file:
+            file.writelines(f"{name} = {value}\n" for name, value in settings.items())
+            file.writelines(f"freight-band = {' '.join(band)}\n" for band in bands)
+
+        self.settings = settings
+        self.bands = [tuple(map(F, band)) for band in bands]
+        self.rates = sorted(map(F, settings["exchange-rates"].split()))
+        self.pieces = int(settings["carton-pieces"])
+        self.places = int(settings["price-decimals"])
+        self.tick = F(1, 10**self.places)
+
+    def __getitem__(self, name):
+        value = self.settings[name]
+        return F(value[:-1]) / 100 if value.endswith("%") else F(value)
+
+    def costs(self, quantity):
+        cartons = ceil(F(quantity, self.pieces))
+        length, width, height = map(F, self.settings["carton-cm"].split())
+        kg = cartons * max(self["carton-kg"], length * width * height / self["cm3-per-kg"])
+        kg = ceil(kg / self["weight-step-kg"]) * self["weight-step-kg"]
+        _, per_kg, flat = max(band for band in self.bands if band[0] <= kg)
+        freight = max(flat + per_kg * kg, self["freight-minimum"])
+        goods = quantity * self["piece-cost"] + cartons * self["carton-cost"]
+        return cartons, kg, freight, goods + self["order-cost"] + freight
+
+    def total(self, quantity, price):
+        scale = 10 ** int(self["total-decimals"])
+        return F(ROUNDINGS[self.settings["total-rounding"]](quantity * price * scale), scale)
+
+    def margin(self, quantity, price, rate):
+        revenue = self.total(quantity, price) * rate
+        profit = revenue - revenue * self["commission"] - self.costs(quantity)[3]
+        return profit / revenue if revenue else None
+
+    def is_enough(self, quantity, price):
+        margins = (self.margin(quantity, price, rate) for rate in self.rates)
+        return all(margin is not None and margin >= self["min-margin"] for margin in margins)
+
+    def lowest(self, quantity):
+        low, high = 0, 2**50
+        while high - low > 1:
+            middle = (low + high) // 2
+            low, high = (low, middle) if self.is_enough(quantity, middle * self.tick) else (middle, high)
+        return high * self.tick
+
+    def percent(self, quantity, price, rate):
+        margin = self.margin(quantity, price, rate)
+        return None if margin is None else F(floor(margin * 10000), 100)
+
+    def row(self, quantity, price):
+        cartons, kg, freight, cost = self.costs(quantity)
+        in_fen = [F(ceil(amount * 100), 100) for amount in (freight, cost)]
+        margins = [self.percent(quantity, price, rate) for rate in self.rates]
+        return [quantity, cartons, kg, *in_fen, price, self.total(quantity, price), *margins]
+
+    def price_text(self, price):
+        whole, part = divmod(int(price / self.tick), 10**self.places)
+        return f"{whole:,}.{part:0{self.places}}" if self.places else f"{whole:,}"
+
+
+def run(*arguments):
+    """Returns the exit code, the output, and the rows of numbers in its tables."""
+    done = subprocess.run([os.environ["PROGRAM"], *map(str, arguments)], capture_output=True, text=True)
+    lines = [line.replace(",", "").replace("%", "").split() for line in done.stdout.splitlines()]
+    rows = [[None if cell == "n/a" else F(cell) for cell in line]
+            for line in lines if line and line[0][0].isdigit()]
+    return done.returncode, done.stdout + done.stderr, rows
+
+
+def expect(is_right, output, expected):
+    assert is_right, f"\n{open('sheet').read()}\n{output}\nexpected {expected}"
+
+
+def some_quantity(sheet):
+    return max(1, rng.randrange(12) * sheet.pieces + rng.choice([0, 1, rng.randrange(sheet.pieces)]))
+
+
+def check_ladder(sheet):
+    asked = [some_quantity(sheet) for _ in range(4)]
+    rungs = sorted(set(asked))
+    ends = rungs[1:] + [2 * sheet.costs(rungs[-1])[0] * sheet.pieces + 1]
+    quotes, collapses = [], []
+    for quantity, end in zip(rungs, ends):
+        price = sheet.lowest(quantity)
+        quotes.append(sheet.row(quantity, price))
+        short = [(n, sheet.percent(n, price, sheet.rates[0])) for n in range(1, end, sheet.pieces)
+                 if n > quantity and not sheet.is_enough(n, price)]
+        if short:
+            worst = min(short, key=lambda pair: pair[1])
+            collapses.append([price, quantity, *short[0], *worst, sheet.lowest(worst[0]), len(short)])
+            seen["worst is first" if worst == short[0] else "worst is later"] += 1
+
+    code, output, rows = run("ladder", "sheet", *asked)
+    expect((code, rows) == (0, quotes + collapses), output, quotes + collapses)
+
+
+def nearest(sheet, quantity, price):
+    found = set()
+    for unit in (1, sheet.pieces):
+        step = unit * 10 ** max(0, len(str(quantity // unit)) - 3)
+        nearby = [n for n in range(step, 10 * quantity + 1, step) if 10 * n >= quantity]
+        for side in ([n for n in reversed(nearby) if n < quantity], [n for n in nearby if n > quantity]):
+            found.add(next((n for n in side if sheet.is_enough(n, price)), None))
+    return sorted(found - {None})
+
+
+def check_offer(sheet):
+    quantity = some_quantity(sheet)
+    lowest = sheet.lowest(quantity)
+    price = rng.choice([lowest, lowest - sheet.tick, sheet.lowest(some_quantity(sheet))]) or lowest
+    is_accepted = sheet.is_enough(quantity, price)
+    others = [] if is_accepted else nearest(sheet, quantity, price)
+    seen["accepted" if is_accepted else "suggestions" if others else "no suggestions"] += 1
+
+    code, output, rows = run("offer", "sheet", quantity, sheet.price_text(price).replace(",", ""))
+    expected = [sheet.row(n, price) for n in [quantity, *others]]
+    expect((code, rows) == (0 if is_accepted else 1, expected), output, expected)
+    verdict = (f"{'ACCEPT' if is_accepted else 'REFUSE'} {quantity:,} at {sheet.price_text(price)}. "
+               f"The lowest price for that quantity is {sheet.price_text(lowest)}.")
+    expect(verdict in output, output, verdict)
+
+
+for _ in range(120):
+    sheet = Sheet()
+    check_ladder(sheet)
+    check_offer(sheet)
+
+assert len(seen) == 5, f"the random sheets missed a kind of case: {seen}"
