@@ -93,3 +93,34 @@ pub proof fn part_filled_ships_as_full(part: Count, full: Count, carton: Carton,
   require full % carton.pieces == 0, full - carton.pieces < part <= full
   claim if ship(full, carton, tariff) returns whole { ship(part, carton, tariff) == whole }
 }
+
+// Bounds within which nothing is refused as too large. They aren't limits of the program.
+pub spec fn is_everyday(quantity: Int, carton: Carton, tariff: Tariff) -> Bool {
+  quantity <= 100_000_000
+    and carton.pieces >= 100
+    and carton.weight <= 100
+    and carton.length <= 100
+    and carton.width <= 100
+    and carton.height <= 100
+    and tariff.cm3_per_kg >= 1000
+    and tariff.weight_step <= 1000
+    and tariff.minimum <= 1_000_000
+    and every band in tariff.bands { band.per_kg <= 500 and band.flat <= 1_000_000 }
+}
+
+pub proof fn everyday_orders_ship(quantity: Count, carton: Carton, tariff: Tariff) {
+  require is_everyday(quantity, carton, tariff)
+  claim ship(quantity, carton, tariff).cartons <= 1_000_000
+  claim ship(quantity, carton, tariff).freight <= 510_000_000_000
+
+  cartons = quantity.ceil_div(carton.pieces)
+  prove cartons <= 1_000_000
+  prove carton.length.units * carton.width.units <= 1_000_000
+  mm3 = carton.length.units * carton.width.units * carton.height.units
+  prove mm3 <= 1_000_000_000
+  prove cartons * mm3 <= 1_000_000_000_000_000
+  prove (cartons * mm3).ceil_div(tariff.cm3_per_kg) <= 1_000_000_000_000
+  weight = chargeable_weight(cartons, carton, tariff)
+  prove weight <= 1_000_001_000
+  prove tariff.band_for(weight).per_kg.units * weight.units <= 500_000 * 1_000_001_000_000
+}

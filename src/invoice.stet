@@ -91,3 +91,11 @@ pub fn printed(amount: Money, places: Places) -> Text {
   text = amount.text()
   text[..text.size - (Money.places - places)].trim_suffix(".").with_commas()
 }
+
+pub proof fn everyday_totals_fit(invoicing: Invoicing, needed: Price, quantity: Count) {
+  require needed <= 3_500_000_000_000, quantity <= 100_000_000
+  claim invoicing.total(invoicing.lowest_price(needed, quantity), quantity) succeeds
+
+  price = invoicing.lowest_price(needed, quantity)
+  prove price.units * quantity <= 4_000_000_000_000_000_000
+}

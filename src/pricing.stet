@@ -152,3 +152,25 @@ pub proof fn quote_is_safe_at_every_rate(terms: Terms, quantity: Count, rate: Ra
       and terms.leaves(terms.shares.min_margin.units, deal.total.units, rate.units, deal.cost.units)
   }
 }
+
+// The claims above are about calls that succeed. This one shows that an everyday order is never
+// refused as too large. Its bounds aren't limits of the program.
+pub proof fn everyday_orders_are_quoted(terms: Terms, quantity: Count) {
+  require freight.is_everyday(quantity, terms.carton, terms.tariff), terms.order_cost <= 1_000_000
+  require terms.piece_cost <= 1000, terms.carton_cost <= 1000, terms.rates.worst >= 1
+  require terms.shares.commission + terms.shares.min_margin <= 80
+
+  claim terms.quote(quantity) succeeds
+
+  freight.everyday_orders_ship(quantity, terms.carton, terms.tariff)
+  shipment = freight.ship(quantity, terms.carton, terms.tariff)
+  prove terms.piece_cost.units * quantity <= 1_000_000_000 * 100_000_000
+  prove terms.carton_cost.units * shipment.cartons <= 1_000_000_000 * 1_000_000
+  cost = terms.cost(quantity, shipment)
+  prove cost <= 700_000_000_000
+  left = whole - terms.shares.commission.units - terms.shares.min_margin.units
+  prove terms.rates.worst.units * left >= par * 2000
+  needed = terms.needed_total(cost)
+  prove needed <= 3_500_000_000_000
+  invoice.everyday_totals_fit(terms.invoicing, needed, quantity)
+}
