@@ -117,7 +117,6 @@ pub proof fn everyday_orders_ship(quantity: Count, carton: Carton, tariff: Tarif
   prove cartons <= 1_000_000
   prove carton.length.units * carton.width.units <= 1_000_000
   mm3 = carton.length.units * carton.width.units * carton.height.units
-  prove mm3 <= 1_000_000_000
   prove cartons * mm3 <= 1_000_000_000_000_000
   prove (cartons * mm3).ceil_div(tariff.cm3_per_kg) <= 1_000_000_000_000
   weight = chargeable_weight(cartons, carton, tariff)

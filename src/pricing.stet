@@ -164,13 +164,10 @@ pub proof fn everyday_orders_are_quoted(terms: Terms, quantity: Count) {
 
   freight.everyday_orders_ship(quantity, terms.carton, terms.tariff)
   shipment = freight.ship(quantity, terms.carton, terms.tariff)
-  prove terms.piece_cost.units * quantity <= 1_000_000_000 * 100_000_000
-  prove terms.carton_cost.units * shipment.cartons <= 1_000_000_000 * 1_000_000
   cost = terms.cost(quantity, shipment)
   prove cost <= 700_000_000_000
   left = whole - terms.shares.commission.units - terms.shares.min_margin.units
   prove terms.rates.worst.units * left >= par * 2000
   needed = terms.needed_total(cost)
-  prove needed <= 3_500_000_000_000
   invoice.everyday_totals_fit(terms.invoicing, needed, quantity)
 }
