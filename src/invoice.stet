@@ -27,6 +27,8 @@ pub table tick(places: Places) -> Count {
   else => 1
 }
 
+claim every places: Places { tick(places) * pow10(places) == Money(1).units }
+
 pub fn Invoicing.can_print(self, price: Price) -> Bool { price.units % tick(@price_places) == 0 }
 
 // Whether `total` is `amount` under the agreed rounding. Both are in Money's units.

@@ -22,6 +22,8 @@ pub data Shares { commission: Share, min_margin: Share }
 const whole = 10_000
 const par = 100_000_000
 
+claim whole == Percent(100).units and par == CnyPerUnit(1).units and Money(1).units == Cny(1).units
+
 pub data Terms {
   piece_cost: PositiveCost,
   carton_cost: Cost,
