@@ -19,3 +19,20 @@
 5. A counteroffer is accepted exactly when it earns the minimum margin.
 6. Every quantity that we suggest makes the buyer's price acceptable.
 7. A margin never looks better on the screen than it is.
+
+## Other rules that a user would notice
+- A price is only promised for its exact quantity. Besides the collapses at a new carton, the
+  total's rounding can leave a slightly larger order short by less than its last decimal, and the
+  ladder doesn't list those. `offer` judges any quantity exactly.
+- A price may rely on its total being rounded up, since the rounded total is what the buyer pays.
+- Only the pieces ordered count toward the cost of goods, but a part-filled carton costs a whole box.
+- A round quantity is a multiple of the step that counts the buyer's quantity in three digits, such
+  as 100 for 52,345 pieces. From 1,000 cartons up, whole cartons are counted in the same way.
+- A counteroffer with more decimals than `price-decimals` is bad input, and is never rounded.
+- A total that rounds to 0 is refused, and its margin is shown as n/a.
+- Freight and cost are shown rounded up to a fen, but prices are worked out from the exact figures.
+- A sheet's numbers are never rounded. Costs take up to 6 decimals, weights and freight rates 3,
+  lengths 1, percentages 2 and exchange rates 8. A piece has to cost more than 0.
+- Only quantities, `carton-pieces` and `cm3-per-kg` may have commas, and only between thousands.
+- The two exchange rates may be in either order, and one alone is a fixed rate.
+- A ladder's quantities are sorted, and repeats are dropped.
