@@ -22,7 +22,7 @@
 
 ## Other rules that a user would notice
 - A price is only promised for its exact quantity. Besides the collapses at a new carton, the
-  total's rounding can leave a slightly larger order short by less than its last decimal, and the
+  total's rounding can leave a slightly larger order in the same carton short of the margin, and the
   ladder doesn't list those. `offer` judges any quantity exactly.
 - A price may rely on its total being rounded up, since the rounded total is what the buyer pays.
 - Only the pieces ordered count toward the cost of goods, but a part-filled carton costs a whole box.
