@@ -80,6 +80,10 @@ pub fn judge(terms: Terms, quantity: Count, price: Price) -> Verdict {
     every deal in result.suggestions { is_acceptable(terms, deal, price) }
   }
 
+  claim if succeeds {
+    result.lowest.quantity == quantity and terms.is_quote(result.lowest)
+  }
+
   // We never turn down our own price or a better one, and never take less.
   claim if succeeds { result.is_accepted == (price >= result.lowest.price) }
 

@@ -6,6 +6,11 @@ expect not judge(plain, 1001, 0.05).is_accepted
 expect judge(plain, 1001, 0.05).lowest.price == 0.0686
 expect judge(plain, 1000, 0.05001) fails Unprintable {}
 
+test "the lowest price is our quote for the buyer's quantity, whatever they offer" {
+  lowest = judge(plain, 1001, each(0.0001, 0.0685, 0.0686, 9)).lowest
+  expect (lowest.quantity, lowest.price, lowest.total) == (1001, 0.0686, 68.67)
+}
+
 fn suggested(quantity: Count, price: Price) -> List<Int> {
   judge(plain, quantity, price).suggestions.map(deal => deal.quantity)
 }

@@ -70,6 +70,21 @@ pub spec fn Terms.adds_up(self, deal: Deal) -> Bool {
     and @invoicing.rounds_to(deal.price.units * deal.quantity, deal.total.units)
 }
 
+// Whether the deal is our quote for its quantity: its price can be printed and earns the minimum
+// margin, and no lower printable price comes to a total that does.
+pub spec fn Terms.is_quote(self, deal: Deal) -> Bool {
+  @adds_up(deal)
+    and @invoicing.can_print(deal.price)
+    and @earns_enough(deal)
+    and every lower: Price, total: Total {
+      if lower < deal.price
+          and @invoicing.can_print(lower)
+          and @invoicing.rounds_to(lower.units * deal.quantity, total.units) {
+        not @leaves(@shares.min_margin.units, total.units, @rates.worst.units, deal.cost.units)
+      }
+    }
+}
+
 fn Terms.cost(self, quantity: Count, shipment: Shipment) -> PositiveCost {
   goods = times(@piece_cost.units, quantity)
   packing = times(@carton_cost.units, shipment.cartons)
@@ -119,8 +134,7 @@ pub fn Terms.accepts(self, deal: Deal) -> Bool {
 
 // Returns the deal at the lowest printable price that earns the minimum margin.
 pub fn Terms.quote(self, quantity: Count) -> Deal {
-  claim if succeeds { result.quantity == quantity and @adds_up(result) }
-  claim if succeeds { @invoicing.can_print(result.price) and @earns_enough(result) }
+  claim if succeeds { result.quantity == quantity and @is_quote(result) }
   claim if succeeds {
     every lower: Price {
       if lower < result.price and @invoicing.can_print(lower) {
