@@ -44,20 +44,60 @@ fn top_reach(terms: Terms, quote: Deal) -> Count {
   times(times(quote.shipment.cartons, 2), terms.carton.pieces)
 }
 
-// Returns a rung for each different quantity, smallest first. Buyers read a ladder's price as good
-// until the next rung, so that's how far each one is tried.
-pub fn build(terms: Terms, quantities: [Count]) -> List<Rung> {
+// Returns a quote for each different quantity, smallest first.
+fn quote_each(terms: Terms, quantities: [Count]) -> List<Deal> {
   claim if succeeds {
-    every rung in result { terms.adds_up(rung.quote) and terms.earns_enough(rung.quote) }
+    every quote in result { quantities.has(quote.quantity) and terms.is_quote(quote) }
+  }
+
+  claim if succeeds {
+    every quantity in quantities {
+      any quote in result { quote.quantity == quantity }
+    }
+  }
+
+  claim if succeeds {
+    every at in 1..result.size { result[at - 1].quantity < result[at].quantity }
   }
 
   var sorted = quantities.sorted()
   sorted.dedup()
+  var quotes = List<Deal>()
+  for at, quantity in sorted {
+    invariant quotes.size == at and every done in 0..at { quotes[done].quantity == sorted[done] }
+    invariant every quote in quotes { terms.is_quote(quote) }
+
+    quotes.push(terms.quote(quantity))
+  }
+
+  quotes
+}
+
+// Returns a rung for each different quantity, smallest first. Buyers read a ladder's price as good
+// until the next rung, so that's how far each one is tried.
+pub fn build(terms: Terms, quantities: [Count]) -> List<Rung> {
+  claim if succeeds {
+    every rung in result {
+      quantities.has(rung.quote.quantity) and terms.is_quote(rung.quote)
+    }
+  }
+
+  claim if succeeds {
+    every quantity in quantities {
+      any rung in result { rung.quote.quantity == quantity }
+    }
+  }
+
+  claim if succeeds {
+    every at in 1..result.size { result[at - 1].quote.quantity < result[at].quote.quantity }
+  }
 
   // Quoting comes first, so that an order that's too large is refused before a long search.
-  quotes = sorted.map(quantity => terms.quote(quantity))
+  quotes = quote_each(terms, quantities)
   var rungs = List<Rung>()
   for at, quote in quotes {
+    invariant rungs.size == at and every done in 0..at { rungs[done].quote == quotes[done] }
+
     last = if quotes.get(at + 1) is some(next) {
       next.quantity - 1
     } else {

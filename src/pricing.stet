@@ -73,6 +73,8 @@ pub spec fn Terms.adds_up(self, deal: Deal) -> Bool {
 // Whether the deal is our quote for its quantity: its price can be printed and earns the minimum
 // margin, and no lower printable price comes to a total that does.
 pub spec fn Terms.is_quote(self, deal: Deal) -> Bool {
+  opaque
+
   @adds_up(deal)
     and @invoicing.can_print(deal.price)
     and @earns_enough(deal)
