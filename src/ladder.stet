@@ -5,7 +5,10 @@ import ./pricing { Deal, Percent, Terms }
 
 // The orders at a rung's price that fall short because their last piece opens another carton.
 // `first` is the smallest of them, and `worst` is the smallest one with the lowest margin.
-pub data Collapse { first: Deal, worst: Deal, count: Count }
+data Shortfalls { first: Deal, worst: Deal, count: Count }
+
+// A rung's shortfalls, along with `needs`, which is our quote for the worst one's quantity.
+pub data Collapse { first: Deal, worst: Deal, count: Count, needs: Deal }
 
 pub data Rung { quote: Deal, collapse: Collapse? }
 
@@ -18,25 +21,43 @@ fn worst_margin(terms: Terms, deal: Deal) -> Percent {
 }
 
 // Tries the quote's price on the first piece of each later carton, up to a quantity of `last`.
-fn find_collapse(terms: Terms, quote: Deal, last: Count) -> Collapse? {
-  claim if succeeds and result is some(collapse) {
-    falls_short(terms, collapse.first, quote.price)
-      and falls_short(terms, collapse.worst, quote.price)
+fn find_shortfalls(terms: Terms, quote: Deal, last: Count) -> Shortfalls? {
+  claim if succeeds and result is some(short) {
+    falls_short(terms, short.first, quote.price) and falls_short(terms, short.worst, quote.price)
   }
 
-  var found: Collapse? = none
+  var found: Shortfalls? = none
   for full_cartons in quote.shipment.cartons..last.ceil_div(terms.carton.pieces) {
     deal = terms.deal(full_cartons * terms.carton.pieces + 1, quote.price)
     if terms.accepts(deal) { continue }
-    if edit found is some(collapse) {
-      collapse.count += 1
-      if worst_margin(terms, deal) < worst_margin(terms, collapse.worst) { collapse.worst = deal }
+    if edit found is some(short) {
+      short.count += 1
+      if worst_margin(terms, deal) < worst_margin(terms, short.worst) { short.worst = deal }
     } else {
-      found = Collapse { first: deal, worst: deal, count: 1 }
+      found = Shortfalls { first: deal, worst: deal, count: 1 }
     }
   }
 
   found
+}
+
+// Whether the rung's collapse is right for its quote.
+spec fn has_right_collapse(terms: Terms, rung: Rung) -> Bool {
+  opaque
+
+  collapse = rung.collapse else return true
+  falls_short(terms, collapse.first, rung.quote.price)
+    and falls_short(terms, collapse.worst, rung.quote.price)
+    and collapse.needs.quantity == collapse.worst.quantity
+    and terms.is_quote(collapse.needs)
+}
+
+fn make_rung(terms: Terms, quote: Deal, last: Count) -> Rung {
+  claim if succeeds { result.quote == quote and has_right_collapse(terms, result) }
+
+  Shortfalls { first, worst, count } = find_shortfalls(terms, quote, last)
+    else return Rung { quote, collapse: none }
+  Rung { quote, collapse: Collapse { first, worst, count, needs: terms.quote(worst.quantity) } }
 }
 
 // The top rung has no next one to stop at, so it's tried on up to twice its cartons.
@@ -92,11 +113,16 @@ pub fn build(terms: Terms, quantities: [Count]) -> List<Rung> {
     every at in 1..result.size { result[at - 1].quote.quantity < result[at].quote.quantity }
   }
 
+  claim if succeeds {
+    every rung in result { has_right_collapse(terms, rung) }
+  }
+
   // Quoting comes first, so that an order that's too large is refused before a long search.
   quotes = quote_each(terms, quantities)
   var rungs = List<Rung>()
   for at, quote in quotes {
     invariant rungs.size == at and every done in 0..at { rungs[done].quote == quotes[done] }
+    invariant every rung in rungs { has_right_collapse(terms, rung) }
 
     last = if quotes.get(at + 1) is some(next) {
       next.quantity - 1
@@ -104,7 +130,7 @@ pub fn build(terms: Terms, quantities: [Count]) -> List<Rung> {
       top_reach(terms, quote)
     }
 
-    rungs.push(Rung { quote, collapse: find_collapse(terms, quote, last) })
+    rungs.push(make_rung(terms, quote, last))
   }
 
   rungs

@@ -29,4 +29,7 @@ test "a dearer band makes a later carton the worst" {
   bands = [Band { from: 0, per_kg: 10 }, Band { from: 50, per_kg: 30 }]
   dearer = Terms { ..plain, tariff: Tariff { ..plain.tariff, bands } }
   expect lowest_collapse(dearer, [1000, 7000]) == (1001, 4001, 4)
+
+  // 4,001 pieces cost 1,756.02 CNY, which takes 313.575 dollars.
+  expect build(dearer, [1000, 7000])[0].collapse?.needs.price == 0.0784
 }

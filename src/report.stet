@@ -82,7 +82,7 @@ fn collapse_table(sheet: Sheet, rungs: [Rung]) -> Text {
       margin_text(sheet, collapse.first, worst_rate),
       collapse.worst.quantity.with_commas(),
       margin_text(sheet, collapse.worst, worst_rate),
-      price_text(sheet, sheet.terms.quote(collapse.worst.quantity)),
+      price_text(sheet, collapse.needs),
       collapse.count.with_commas(),
     ])
   }
