@@ -88,6 +88,24 @@ pub fn ship(quantity: Count, carton: Carton, tariff: Tariff) -> Shipment {
   Shipment { cartons, chargeable, freight: tariff.charge(chargeable) }
 }
 
+pub proof fn shipment_is_unique(
+  a: Shipment,
+  b: Shipment,
+  quantity: Count,
+  carton: Carton,
+  tariff: Tariff,
+) {
+  require is_shipment(a, quantity, carton, tariff), is_shipment(b, quantity, carton, tariff)
+  claim a == b
+
+  prove a.cartons == b.cartons
+
+  step = tariff.weight_step.units
+  prove a.chargeable.units - step < b.chargeable.units
+  prove b.chargeable.units - step < a.chargeable.units
+  prove a.chargeable == b.chargeable
+}
+
 // Leaving a carton part empty never saves any freight.
 pub proof fn part_filled_ships_as_full(part: Count, full: Count, carton: Carton, tariff: Tariff) {
   require full % carton.pieces == 0, full - carton.pieces < part <= full

@@ -43,6 +43,11 @@ pub spec fn Invoicing.rounds_to(self, amount: Int, total: Int) -> Bool {
   }
 }
 
+pub proof fn total_is_unique(invoicing: Invoicing, amount: Int, a: Total, b: Total) {
+  require invoicing.rounds_to(amount, a.units), invoicing.rounds_to(amount, b.units)
+  claim a == b by { cases invoicing.total_places }
+}
+
 // Returns the least amount that rounds to `total`, which is a whole number of ticks.
 fn Invoicing.least_amount_for(self, total: Count) -> Int {
   step = tick(@total_places)

@@ -70,6 +70,15 @@ pub spec fn Terms.adds_up(self, deal: Deal) -> Bool {
     and @invoicing.rounds_to(deal.price.units * deal.quantity, deal.total.units)
 }
 
+// `adds_up` leaves no freedom: a quantity and a price settle every other figure.
+pub proof fn deal_is_unique(terms: Terms, a: Deal, b: Deal) {
+  require terms.adds_up(a), terms.adds_up(b), a.quantity == b.quantity, a.price == b.price
+  claim a == b
+
+  freight.shipment_is_unique(a.shipment, b.shipment, a.quantity, terms.carton, terms.tariff)
+  invoice.total_is_unique(terms.invoicing, a.price.units * a.quantity, a.total, b.total)
+}
+
 // Whether the deal is our quote for its quantity: its price can be printed and earns the minimum
 // margin, and no lower printable price comes to a total that does.
 pub spec fn Terms.is_quote(self, deal: Deal) -> Bool {
