@@ -3,6 +3,8 @@ import ./invoice { Price }
 import ./numbers { Count, plus, times }
 import ./pricing { Deal, Percent, Terms }
 
+part proofs/ladder
+
 // The orders at a rung's price that fall short because their last piece opens another carton.
 // `first` is the smallest of them, and `worst` is the smallest one with the lowest margin.
 data Shortfalls { first: Deal, worst: Deal, count: Count }
@@ -13,23 +15,93 @@ pub data Collapse { first: Deal, worst: Deal, count: Count, needs: Deal }
 pub data Rung { quote: Deal, collapse: Collapse? }
 
 spec fn falls_short(terms: Terms, deal: Deal, price: Price) -> Bool {
+  opaque
+
   deal.price == price and terms.adds_up(deal) and not terms.earns_enough(deal)
+}
+
+// Whether the deal is one piece more than this many full cartons, and falls short at this price.
+spec fn is_shortfall(terms: Terms, deal: Deal, price: Price, full_cartons: Int) -> Bool {
+  opaque
+
+  deal.quantity == full_cartons * terms.carton.pieces + 1 and falls_short(terms, deal, price)
+}
+
+// Whether the price falls short at the first piece after this many full cartons.
+spec fn collapses_after(terms: Terms, price: Price, full_cartons: Int) -> Bool {
+  opaque
+
+  any deal: Deal { is_shortfall(terms, deal, price, full_cartons) }
+}
+
+// Whether the seller should be warned of this deal: it keeps the quote's price for a larger order
+// of up to `last` pieces, its last piece opens a carton, and it misses the margin.
+spec fn is_collapse(terms: Terms, quote: Deal, last: Int, deal: Deal) -> Bool {
+  quote.quantity < deal.quantity <= last
+    and (deal.quantity - 1) % terms.carton.pieces == 0
+    and falls_short(terms, deal, quote.price)
+}
+
+spec fn collapse_count(terms: Terms, quote: Deal, last: Int) -> Int {
+  range_list(quote.shipment.cartons, last.ceil_div(terms.carton.pieces))
+    .count(full_cartons => collapses_after(terms, quote.price, full_cartons))
+}
+
+// Whether the rung tells of every collapse up to a quantity of `last`, and of nothing else.
+spec fn has_right_collapse(terms: Terms, rung: Rung, last: Int) -> Bool {
+  opaque
+
+  quote = rung.quote
+  Collapse { first, worst, count, needs } = rung.collapse
+    else return every deal: Deal { not is_collapse(terms, quote, last, deal) }
+  is_collapse(terms, quote, last, first)
+    and is_collapse(terms, quote, last, worst)
+    and count == collapse_count(terms, quote, last)
+    and needs.quantity == worst.quantity
+    and terms.is_quote(needs)
+    and every deal: Deal {
+      if is_collapse(terms, quote, last, deal) { first.quantity <= deal.quantity }
+    }
 }
 
 fn worst_margin(terms: Terms, deal: Deal) -> Percent {
   terms.margin(deal, terms.rates.worst) else panic("more pieces than a quote's can't total nothing")
 }
 
-// Tries the quote's price on the first piece of each later carton, up to a quantity of `last`.
-fn find_shortfalls(terms: Terms, quote: Deal, last: Count) -> Shortfalls? {
-  claim if succeeds and result is some(short) {
-    falls_short(terms, short.first, quote.price) and falls_short(terms, short.worst, quote.price)
+// Tries the price on the first piece after this many full cartons.
+fn shortfall_after(terms: Terms, price: Price, full_cartons: Count) -> Deal? {
+  claim if succeeds {
+    (result is not none) == collapses_after(terms, price, full_cartons)
   }
 
+  claim if succeeds and result is some(deal) { is_shortfall(terms, deal, price, full_cartons) }
+  claim if succeeds {
+    every other: Deal {
+      if is_shortfall(terms, other, price, full_cartons) { result == other }
+    }
+  }
+
+  deal = terms.deal(full_cartons * terms.carton.pieces + 1, price)
+  prove is_shortfall(terms, deal, price, full_cartons) == not terms.earns_enough(deal)
+  prove every other: Deal {
+    if is_shortfall(terms, other, price, full_cartons) { other == deal }
+  } by {
+    pricing.deal_is_unique(terms, deal, other)
+  }
+
+  if terms.accepts(deal) { none } else { deal }
+}
+
+// Tries the price on the first piece after each number of full cartons in `from..to`.
+fn find_shortfalls(terms: Terms, price: Price, from: Count, to: Count) -> Shortfalls? {
+  claim if succeeds { sums_up(terms, result, price, from, to) }
+
   var found: Shortfalls? = none
-  for full_cartons in quote.shipment.cartons..last.ceil_div(terms.carton.pieces) {
-    deal = terms.deal(full_cartons * terms.carton.pieces + 1, quote.price)
-    if terms.accepts(deal) { continue }
+  for full_cartons in from..to {
+    invariant sums_up(terms, found, price, from, full_cartons)
+
+    deal = shortfall_after(terms, price, full_cartons) else continue
+    proof shortfall_opens_a_carton(terms, deal, price, full_cartons)
     if edit found is some(short) {
       short.count += 1
       if worst_margin(terms, deal) < worst_margin(terms, short.worst) { short.worst = deal }
@@ -41,21 +113,29 @@ fn find_shortfalls(terms: Terms, quote: Deal, last: Count) -> Shortfalls? {
   found
 }
 
-// Whether the rung's collapse is right for its quote.
-spec fn has_right_collapse(terms: Terms, rung: Rung) -> Bool {
-  opaque
-
-  collapse = rung.collapse else return true
-  falls_short(terms, collapse.first, rung.quote.price)
-    and falls_short(terms, collapse.worst, rung.quote.price)
-    and collapse.needs.quantity == collapse.worst.quantity
-    and terms.is_quote(collapse.needs)
-}
-
 fn make_rung(terms: Terms, quote: Deal, last: Count) -> Rung {
-  claim if succeeds { result.quote == quote and has_right_collapse(terms, result) }
+  proved require terms.adds_up(quote)
+  claim if succeeds {
+    result.quote == quote and has_right_collapse(terms, result, last)
+  }
 
-  Shortfalls { first, worst, count } = find_shortfalls(terms, quote, last)
+  from = quote.shipment.cartons
+  to = last.ceil_div(terms.carton.pieces)
+  prove every deal: Deal {
+    is_collapse(terms, quote, last, deal) == is_shortfall_in(terms, deal, quote.price, from, to)
+  } by {
+    cartons_match_quantities(terms, quote, last, deal)
+  }
+
+  prove every deal: Deal {
+    if is_collapse(terms, quote, last, deal) {
+      deal.quantity == (deal.shipment.cartons - 1) * terms.carton.pieces + 1
+    }
+  } by {
+    cartons_match_quantities(terms, quote, last, deal)
+  }
+
+  Shortfalls { first, worst, count } = find_shortfalls(terms, quote.price, from, to)
     else return Rung { quote, collapse: none }
   Rung { quote, collapse: Collapse { first, worst, count, needs: terms.quote(worst.quantity) } }
 }
@@ -114,7 +194,13 @@ pub fn build(terms: Terms, quantities: [Count]) -> List<Rung> {
   }
 
   claim if succeeds {
-    every rung in result { has_right_collapse(terms, rung) }
+    every at in 1..result.size {
+      has_right_collapse(terms, result[at - 1], result[at].quote.quantity - 1)
+    }
+  }
+
+  claim if succeeds and result.last() is some(top) {
+    has_right_collapse(terms, top, 2 * top.quote.shipment.cartons * terms.carton.pieces)
   }
 
   // Quoting comes first, so that an order that's too large is refused before a long search.
@@ -122,7 +208,13 @@ pub fn build(terms: Terms, quantities: [Count]) -> List<Rung> {
   var rungs = List<Rung>()
   for at, quote in quotes {
     invariant rungs.size == at and every done in 0..at { rungs[done].quote == quotes[done] }
-    invariant every rung in rungs { has_right_collapse(terms, rung) }
+    invariant every done in 0..min(at, quotes.size - 1) {
+      has_right_collapse(terms, rungs[done], quotes[done + 1].quantity - 1)
+    }
+
+    invariant if at == quotes.size and rungs.last() is some(top) {
+      has_right_collapse(terms, top, 2 * top.quote.shipment.cartons * terms.carton.pieces)
+    }
 
     last = if quotes.get(at + 1) is some(next) {
       next.quantity - 1
