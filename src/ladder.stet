@@ -47,6 +47,12 @@ spec fn collapse_count(terms: Terms, quote: Deal, last: Int) -> Int {
     .count(full_cartons => collapses_after(terms, quote.price, full_cartons))
 }
 
+// Whether `a` has a lower margin than `b`, or has the same one and is no larger.
+spec fn is_as_bad(terms: Terms, a: Deal, b: Deal) -> Bool {
+  gap = terms.margin_units(b, terms.rates.worst) - terms.margin_units(a, terms.rates.worst)
+  gap > 0 or (gap == 0 and a.shipment.cartons <= b.shipment.cartons)
+}
+
 // Whether the rung tells of every collapse up to a quantity of `last`, and of nothing else.
 spec fn has_right_collapse(terms: Terms, rung: Rung, last: Int) -> Bool {
   opaque
@@ -60,11 +66,15 @@ spec fn has_right_collapse(terms: Terms, rung: Rung, last: Int) -> Bool {
     and needs.quantity == worst.quantity
     and terms.is_quote(needs)
     and every deal: Deal {
-      if is_collapse(terms, quote, last, deal) { first.quantity <= deal.quantity }
+      if is_collapse(terms, quote, last, deal) {
+        first.quantity <= deal.quantity and is_as_bad(terms, worst, deal)
+      }
     }
 }
 
 fn worst_margin(terms: Terms, deal: Deal) -> Percent {
+  claim if succeeds { result.units == terms.margin_units(deal, terms.rates.worst) }
+
   terms.margin(deal, terms.rates.worst) else panic("more pieces than a quote's can't total nothing")
 }
 

@@ -158,6 +158,14 @@ pub fn Terms.quote(self, quantity: Count) -> Deal {
   @deal(quantity, @invoicing.lowest_price(@needed_total(cost), quantity))
 }
 
+// The margin that `Terms.margin` gives, in Percent's units, for claims that compare two deals.
+pub spec fn Terms.margin_units(self, deal: Deal, rate: Rate) -> Int {
+  opaque
+
+  cost_share = (deal.cost.units * par * whole).ceil_div(max(rate.units * deal.total.units, 1))
+  whole - @shares.commission.units - cost_share
+}
+
 // Returns the deal's margin at this rate, rounded down, or none if its total rounds to nothing.
 pub fn Terms.margin(self, deal: Deal, rate: Rate) -> Percent? {
   claim if succeeds { (result is none) == (deal.total == 0) }
@@ -165,6 +173,8 @@ pub fn Terms.margin(self, deal: Deal, rate: Rate) -> Percent? {
     @leaves(margin.units, deal.total.units, rate.units, deal.cost.units)
       and not @leaves(margin.units + 1, deal.total.units, rate.units, deal.cost.units)
   }
+
+  claim if succeeds and result is some(margin) { margin.units == @margin_units(deal, rate) }
 
   total = try Count.of(deal.total.units)
   Percent.units(whole - @shares.commission.units - divide_cost(deal.cost, rate, total))

@@ -23,7 +23,7 @@ spec fn sums_up(terms: Terms, found: Shortfalls?, price: Price, from: Int, to: I
     and count == total
     and every deal: Deal {
       if is_shortfall_in(terms, deal, price, from, to) {
-        first.shipment.cartons <= deal.shipment.cartons
+        first.shipment.cartons <= deal.shipment.cartons and is_as_bad(terms, worst, deal)
       }
     }
 }
