@@ -2,6 +2,7 @@
 import cli
 import io
 import system
+import ./figures
 import ./invoice { Money, Price }
 import ./ladder
 import ./numbers { Count, TooLarge }
@@ -32,11 +33,17 @@ fn read_sheet(file: cli.File) -> Sheet {
 }
 
 fn read_quantity(text: Str) -> Count {
-  sheet.parse_count(text)
+  claim if succeeds { figures.spells_count(text.bytes, result) }
+
+  figures.parse_count(text)
     else fail BadInput { message: "a quantity must be a whole number above 0, not \"{text}\"" }
 }
 
-fn parse_price(text: Str) -> Price? { Price.of(try Money.read(text)) }
+fn parse_price(text: Str) -> Price? {
+  claim if result is some(price) { figures.spells(text.bytes, price.units, Money.places) }
+
+  Price.of(try figures.parse_decimal<Money>(text))
+}
 
 fn bad_price(costs: Sheet, text: Str) -> BadInput {
   decimals = costs.terms.invoicing.price_places.with_noun("decimal", "decimals")

@@ -102,7 +102,7 @@ test "a refused offer comes with nearby quantities, or says that there are none"
 }
 
 test "a price that can't be printed isn't judged" with scenarios {
-  price = each("0.01105", "0", "-1", "cheap")
+  price = each("0.01105", "0", "-1", "cheap", "1e-2", "1E-2", "+0.01", "0,011", "1,000")
   with_tool(() => {
     expect run_command("offer buttons 20000 {price}")
       == bad_input("the price must be a number above 0 with up to 4 decimals, not \"{price}\"")

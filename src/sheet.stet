@@ -1,4 +1,5 @@
 // Reads a cost sheet, which has a line of the form `name = value` for each setting.
+import ./figures { parse_count, parse_decimal }
 import ./freight { Band, Bands, BandStart, Carton, Cm, CnyPerKg, FreightRate, Length, Tariff }
 import ./invoice { Invoicing, Places, Rounding }
 import ./numbers { Cny, Cost, Count, Kg, Weight }
@@ -134,7 +135,7 @@ pub fn parse(text: Str) -> Sheet {
     item: entries.get(:item, parse_name),
     currency: entries.get(:currency, parse_name),
     terms: Terms {
-      piece_cost: entries.get(:piece_cost, value => PositiveCost.of(try Cny.read(value))),
+      piece_cost: entries.get(:piece_cost, value => PositiveCost.of(try parse_decimal<Cny>(value))),
       carton_cost: entries.get(:carton_cost, parse_cost),
       order_cost: entries.get(:order_cost, parse_cost),
       carton: entries.carton(),
@@ -147,27 +148,20 @@ pub fn parse(text: Str) -> Sheet {
   }
 }
 
-// Commas have to be between thousands, so that a slip like 20,00 isn't read as 2000.
-pub fn parse_count(text: Str) -> Count? {
-  count = try Count.of(try text.replace(",", "").parse_digits(10))
-  if text.has(',') and text != count.with_commas() { return none }
-  count
-}
-
 fn parse_name(text: Str) -> Text? {
   if text.is_empty() { none } else { text }
 }
 
-fn parse_cost(text: Str) -> Cost? { Cost.of(try Cny.read(text)) }
-fn parse_weight(text: Str) -> Weight? { Weight.of(try Kg.read(text)) }
-fn parse_length(text: Str) -> Length? { Length.of(try Cm.read(text)) }
-fn parse_rate(text: Str) -> Rate? { Rate.of(try CnyPerUnit.read(text)) }
+fn parse_cost(text: Str) -> Cost? { Cost.of(try parse_decimal<Cny>(text)) }
+fn parse_weight(text: Str) -> Weight? { Weight.of(try parse_decimal<Kg>(text)) }
+fn parse_length(text: Str) -> Length? { Length.of(try parse_decimal<Cm>(text)) }
+fn parse_rate(text: Str) -> Rate? { Rate.of(try parse_decimal<CnyPerUnit>(text)) }
 fn parse_places(text: Str) -> Places? { Places.of(try text.parse_digits(10)) }
 fn parse_rounding(text: Str) -> Rounding? { Rounding.all.first_where(way => way.word == text) }
 
 // The sign is required, so that 0.15 can't be meant as 15% and read as 0.15%.
 fn parse_share(text: Str) -> Share? {
-  Share.of(try Percent.read((try text.strip_suffix("%")).trim()))
+  Share.of(try parse_decimal<Percent>((try text.strip_suffix("%")).trim()))
 }
 
 fn parse_words<T: Owned>(text: Str, parser: fn(Str) -> T?) -> List<T>? {
@@ -197,8 +191,8 @@ fn parse_band(text: Str) -> Band? {
   }
 
   Band {
-    from: try BandStart.of(try Kg.read(from)),
-    per_kg: try FreightRate.of(try CnyPerKg.read(per_kg)),
+    from: try BandStart.of(try parse_decimal<Kg>(from)),
+    per_kg: try FreightRate.of(try parse_decimal<CnyPerKg>(per_kg)),
     flat: try parse_cost(flat),
   }
 }

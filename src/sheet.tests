@@ -54,6 +54,8 @@ test "a value that's out of range, or would have to be rounded, is refused" {
     "piece-cost = 0.0000001",
     "carton-cost = -1",
     "order-cost = 1,5",
+    "order-cost = 1,800",
+    "order-cost = -0",
     "carton-pieces = 0",
     "carton-pieces = 20,00",
     "carton-pieces = 99999999999999999999",
@@ -74,6 +76,32 @@ test "a value that's out of range, or would have to be rounded, is refused" {
     "total-rounding = nearest",
     "ladder =",
     "ladder = 10 0",
+  )
+
+  expect complaint(with_line(line)).contains(": {line.cut('=').0}must be ")
+}
+
+test "no figure takes an exponent or a sign" {
+  figure = each("1e1", "+1")
+  line = each(
+    "piece-cost = {figure}",
+    "carton-cost = {figure}",
+    "order-cost = {figure}",
+    "carton-pieces = {figure}",
+    "carton-kg = {figure}",
+    "carton-cm = 40 30 {figure}",
+    "cm3-per-kg = {figure}",
+    "weight-step-kg = {figure}",
+    "freight-band = {figure} 42",
+    "freight-band = 0 {figure}",
+    "freight-band = 0 42 {figure}",
+    "freight-minimum = {figure}",
+    "commission = {figure}%",
+    "min-margin = {figure}%",
+    "exchange-rates = 7 {figure}",
+    "price-decimals = {figure}",
+    "total-decimals = {figure}",
+    "ladder = {figure}",
   )
 
   expect complaint(with_line(line)).contains(": {line.cut('=').0}must be ")

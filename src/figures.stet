@@ -1,0 +1,94 @@
+// Reads the figures that people write, on a sheet or on the command line.
+import ./numbers { Count }
+
+type Places = Int where 0 <= it <= 18  // A higher power of ten doesn't fit in an Int.
+
+spec fn is_digits(text: [u8]) -> Bool {
+  every c in text { '0' <= c <= '9' }
+}
+
+// Whether the text is digits with at most one point, and means exactly `units` of the last of this
+// many decimal places.
+pub spec fn spells(text: [u8], units: Int, places: Int) -> Bool {
+  opaque
+
+  (whole, after) = text.cut('.')
+  fraction = after else []
+  scale = pow10(fraction.size)
+  whole.size + fraction.size > 0
+    and is_digits(whole)
+    and is_digits(fraction)
+    and units * scale
+      == (value_of_digits(whole, 10) * scale + value_of_digits(fraction, 10)) * pow10(places)
+}
+
+// Either side of a point may be empty, as in .5.
+fn parse_side(digits: [u8]) -> Int? {
+  claim (result is not none)
+    == (is_digits(digits) and value_of_digits(digits, 10) <= Int.max_value())
+  claim if result is some(number) { number == value_of_digits(digits, 10) }
+
+  if digits.is_empty() { 0 } else { digits.parse_digits(10) }
+}
+
+// Each trailing zero multiplies a number by ten.
+proof fn zeros_scale(digits: [u8], kept: Int) {
+  require 0 <= kept <= digits.size, every at in kept..digits.size { digits[at] == '0' }
+  claim value_of_digits(digits, 10)
+    == value_of_digits(digits[..kept], 10) * pow10(digits.size - kept)
+
+  if kept < digits.size { zeros_scale(digits[..digits.size - 1], kept) }
+}
+
+fn power_of_ten(places: Places) -> Count {
+  claim result == pow10(places) by { cases places }
+
+  10.pow(places)
+}
+
+// Reads the digits after a point. Only zeros may follow the last place, so nothing is rounded.
+fn parse_fraction(digits: [u8], places: Places) -> Int? {
+  claim if result is some(units) {
+    is_digits(digits) and units * pow10(digits.size) == value_of_digits(digits, 10) * pow10(places)
+  }
+
+  kept = min(digits.size, places)
+  if digits[kept..].any(c => c != '0') { return none }
+  proof zeros_scale(digits, kept)
+  proof pow10_of_sum(places - kept, digits.size)
+  proof pow10_of_sum(digits.size - kept, places)
+  (try parse_side(digits[..kept])).checked_mul(power_of_ten(places - kept))
+}
+
+fn parse_units(text: [u8], places: Places) -> Int? {
+  claim if result is some(units) { spells(text, units, places) }
+
+  (whole, after) = text.cut('.')
+  fraction = after else []
+  if whole.is_empty() and fraction.is_empty() { return none }
+  units = try (try parse_side(whole)).checked_mul(power_of_ten(places))
+  units.checked_add(try parse_fraction(fraction, places))
+}
+
+// `Decimal.read` would also take a sign or an exponent, and read a slip like 1e2 as 100.
+pub fn parse_decimal<D: Decimal>(text: Str) -> D? {
+  claim if result is some(value) { spells(text.bytes, value.units, D.places) }
+
+  D.units(try parse_units(text.bytes, D.places))
+}
+
+// Whether the text is the count's digits, either alone or with commas between the thousands.
+pub spec fn spells_count(text: [u8], count: Int) -> Bool {
+  opaque
+
+  (is_digits(text) and value_of_digits(text, 10) == count) or text == decimal_with_commas(count)
+}
+
+// Commas have to be between thousands, so that a slip like 20,00 isn't read as 2000.
+pub fn parse_count(text: Str) -> Count? {
+  claim if result is some(count) { spells_count(text.bytes, count) }
+
+  count = try Count.of(try text.replace(",", "").parse_digits(10))
+  if text.has(',') and text != count.with_commas() { return none }
+  count
+}
