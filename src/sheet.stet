@@ -44,6 +44,11 @@ fn Entry.parse<T: Owned>(self, parser: fn(Str) -> T?) -> T {
   parser(@value) else fail @mistake("must be {@setting.expected}")
 }
 
+// Some editors start a new line at these, so a band could look set while it's part of a comment.
+fn has_odd_line_break(line: Str) -> Bool {
+  line.char_list().any(c => c is '\r' | '\u{85}' | '\u{2028}' | '\u{2029}')
+}
+
 type Entries { list: List<Entry> }
 
 fn Entries.from_text(text: Str) -> Entries {
@@ -52,6 +57,9 @@ fn Entries.from_text(text: Str) -> Entries {
   // Notepad may start a file with a byte-order mark.
   for index, raw in text.trim_prefix("\u{feff}").lines() {
     line = index + 1
+    if has_odd_line_break(raw.trim()) {
+      fail Mistake { line, message: "this line has a line break in it that isn't LF or CR LF" }
+    }
 
     // Only a whole line is a comment, since zippers have names like "#5 nylon".
     if raw.is_blank() or raw.trim().starts_with("#") { continue }

@@ -124,6 +124,12 @@ test "mistakes in the sheet as a whole" {
     == "0: commission and min-margin must add up to less than 100%"
 }
 
+test "a comment can't swallow a band that an editor shows on the next line" {
+  line_break = each("\r", "\u{85}", "\u{2028}", "\u{2029}")
+  expect complaint("# Peak season{line_break}freight-band = 10 99\n" + buttons())
+    == "1: this line has a line break in it that isn't LF or CR LF"
+}
+
 test "a damaged sheet is read or refused, and never panics" (position: u16, new_byte: u8?) {
   var bytes = copy buttons_file
   at = Int(position) % bytes.size
