@@ -1,9 +1,11 @@
 // Reads a cost sheet, which has a line of the form `name = value` for each setting.
-import ./figures { parse_count, parse_decimal }
+import ./figures { parse_count, parse_decimal, spells, spells_count }
 import ./freight { Band, Bands, BandStart, Carton, Cm, CnyPerKg, FreightRate, Length, Tariff }
 import ./invoice { Invoicing, Places, Rounding }
 import ./numbers { Cny, Cost, Count, Kg, Weight }
 import ./pricing { CnyPerUnit, Percent, PositiveCost, Rate, Rates, Share, Shares, Terms }
+
+part sheet_meaning
 
 pub data Sheet { item: Text, currency: Text, terms: Terms, ladder: List<Count> }
 
@@ -51,11 +53,25 @@ fn has_odd_line_break(line: Str) -> Bool {
 
 type Entries { list: List<Entry> }
 
-fn Entries.from_text(text: Str) -> Entries {
-  var list = List<Entry>()
+// Whether each entry comes from a line, and each line that says anything has an entry.
+spec fn are_entries_of(entries: [Entry], lines: [Str]) -> Bool {
+  (every entry in entries {
+    any line in lines { value_on(line, entry.setting) == entry.value }
+  })
+    and every line in lines {
+      is_blank_or_comment(line)
+        or any entry in entries { value_on(line, entry.setting) == entry.value }
+    }
+}
 
-  // Notepad may start a file with a byte-order mark.
-  for index, raw in text.trim_prefix("\u{feff}").lines() {
+fn Entries.from_text(text: Str) -> Entries {
+  claim if succeeds { are_entries_of(result.list, text.lines()) }
+
+  var list = List<Entry>()
+  lines = text.lines()  // This drops the byte-order mark that Notepad may start a file with.
+  for index, raw in lines {
+    invariant are_entries_of(list, lines[..index])
+
     line = index + 1
     if has_odd_line_break(raw.trim()) {
       fail Mistake { line, message: "this line has a line break in it that isn't LF or CR LF" }
@@ -82,18 +98,56 @@ fn Entries.at_least_one(self, setting: Setting) -> List<Entry> {
   found
 }
 
-fn Entries.get<T: Owned>(self, setting: Setting, parser: fn(Str) -> T?) -> T {
+fn Entries.only(self, setting: Setting) -> Entry {
+  claim if succeeds { result.setting == setting and @list.has(result) }
+  claim if succeeds {
+    every entry in @list {
+      if entry.setting == setting { entry == result }
+    }
+  }
+
   found = @at_least_one(setting)
   if found.get(1) is some(again) {
     fail again.mistake("was already set on line {found[0].line}")
   }
 
-  found[0].parse(parser)
+  found[0]
+}
+
+fn Entries.get<T: Owned>(self, setting: Setting, parser: fn(Str) -> T?) -> T {
+  @only(setting).parse(parser)
+}
+
+// Whether these are the bands that the entries give, with none added and none lost.
+spec fn Entries.has_bands(self, bands: [Band]) -> Bool {
+  opaque
+
+  (every band in bands {
+    any entry in @list {
+      entry.setting == :freight_band and spells_band(entry.value.bytes, band)
+    }
+  })
+    and every entry in @list {
+      if entry.setting == :freight_band {
+        any band in bands { spells_band(entry.value.bytes, band) }
+      }
+    }
 }
 
 fn Entries.bands(self) -> Bands {
+  claim if succeeds { @has_bands(result) }
+
   var bands = Map<Int, Band>()
-  for entry in @at_least_one(:freight_band) {
+  entries = @at_least_one(:freight_band)
+  for at, entry in entries {
+    invariant every _, band in bands {
+      any done in entries { spells_band(done.value.bytes, band) }
+    }
+
+    invariant every done in entries[..at] {
+      any band in bands.values() { spells_band(done.value.bytes, band) }
+    }
+
     band = entry.parse(parse_band)
     if bands.has(band.from.units) { fail entry.mistake("starts at the same weight as another") }
     bands[band.from.units] = band
@@ -137,23 +191,64 @@ fn Entries.invoicing(self) -> Invoicing {
   }
 }
 
-pub fn parse(text: Str) -> Sheet {
-  entries = Entries.from_text(text)
-  Sheet {
-    item: entries.get(:item, parse_name),
-    currency: entries.get(:currency, parse_name),
-    terms: Terms {
-      piece_cost: entries.get(:piece_cost, value => PositiveCost.of(try parse_decimal<Cny>(value))),
-      carton_cost: entries.get(:carton_cost, parse_cost),
-      order_cost: entries.get(:order_cost, parse_cost),
-      carton: entries.carton(),
-      tariff: entries.tariff(),
-      shares: entries.shares(),
-      rates: entries.get(:exchange_rates, parse_rates),
-      invoicing: entries.invoicing(),
-    },
-    ladder: entries.get(:ladder, parse_ladder),
+fn Entries.sheet(self) -> Sheet {
+  claim if succeeds {
+    every entry in @list { result.says(entry.setting, entry.value) }
   }
+
+  claim if succeeds {
+    every setting: Setting {
+      any entry in @list { entry.setting == setting }
+    }
+  }
+
+  claim if succeeds { @has_bands(result.terms.tariff.bands) }
+
+  Sheet {
+    item: @get(:item, parse_name),
+    currency: @get(:currency, parse_name),
+    terms: Terms {
+      piece_cost: @get(:piece_cost, value => PositiveCost.of(try parse_decimal<Cny>(value))),
+      carton_cost: @get(:carton_cost, parse_cost),
+      order_cost: @get(:order_cost, parse_cost),
+      carton: @carton(),
+      tariff: @tariff(),
+      shares: @shares(),
+      rates: @get(:exchange_rates, parse_rates),
+      invoicing: @invoicing(),
+    },
+    ladder: @get(:ladder, parse_ladder),
+  }
+}
+
+pub fn parse(text: Str) -> Sheet {
+  // No line is ignored or misread.
+  claim if succeeds {
+    every line in text.lines() {
+      is_blank_or_comment(line) or any setting: Setting {
+        value_on(line, setting) is some(value) and result.says(setting, value)
+      }
+    }
+  }
+
+  // No figure and no band is made up.
+  claim if succeeds {
+    every setting: Setting {
+      any line in text.lines() {
+        value_on(line, setting) is some(value) and result.says(setting, value)
+      }
+    }
+  }
+
+  claim if succeeds {
+    every band in result.terms.tariff.bands {
+      any line in text.lines() {
+        value_on(line, :freight_band) is some(value) and spells_band(value.bytes, band)
+      }
+    }
+  }
+
+  Entries.from_text(text).sheet()
 }
 
 fn parse_name(text: Str) -> Text? {
@@ -169,21 +264,32 @@ fn parse_rounding(text: Str) -> Rounding? { Rounding.all.first_where(way => way.
 
 // The sign is required, so that 0.15 can't be meant as 15% and read as 0.15%.
 fn parse_share(text: Str) -> Share? {
+  claim if result is some(share) { spells_share(text.bytes, share) }
+
   Share.of(try parse_decimal<Percent>((try text.strip_suffix("%")).trim()))
 }
 
-fn parse_words<T: Owned>(text: Str, parser: fn(Str) -> T?) -> List<T>? {
+fn parse_words<T: Owned + Equal>(text: Str, parser: fn(Str) -> T?) -> List<T>? {
+  claim if result is some(parsed) {
+    parsed.size == text.words().list().size
+      and every at, word in text.words().list() { parser(word) == parsed[at] }
+  }
+
   var values = List<T>()
-  for word in text.words() { values.push(try parser(word)) }
+  for word in text.words().list() { values.push(try parser(word)) }
   values
 }
 
 fn parse_size(text: Str) -> (Length, Length, Length)? {
+  claim if result is some(size) { spells_size(text.bytes, size.0, size.1, size.2) }
+
   [length, width, height] = try parse_words(text, parse_length) else return none
   (length, width, height)
 }
 
 fn parse_rates(text: Str) -> Rates? {
+  claim if result is some(rates) { spells_rates(text.bytes, rates) }
+
   match try parse_words(text, parse_rate) {
     [only] => Rates { worst: only, best: only }
     [a, b] => Rates { worst: min(a, b), best: max(a, b) }
@@ -192,6 +298,8 @@ fn parse_rates(text: Str) -> Rates? {
 }
 
 fn parse_band(text: Str) -> Band? {
+  claim if result is some(band) { spells_band(text.bytes, band) }
+
   (from, per_kg, flat) = match text.words().list() {
     [from, per_kg] => (from, per_kg, "0")
     [from, per_kg, flat] => (from, per_kg, flat)
@@ -206,5 +314,7 @@ fn parse_band(text: Str) -> Band? {
 }
 
 fn parse_ladder(text: Str) -> List<Count>? {
+  claim if result is some(ladder) { spells_ladder(text.bytes, ladder) }
+
   if text.is_empty() { none } else { parse_words(text, parse_count) }
 }
