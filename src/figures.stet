@@ -1,4 +1,4 @@
-// Reads the figures that people write, on a sheet or on the command line.
+// Reads the figures on a sheet or the command line, and writes those in a report.
 import ./numbers { Count }
 
 type Places = Int where 0 <= it <= 18  // A higher power of ten doesn't fit in an Int.
@@ -91,4 +91,49 @@ pub fn parse_count(text: Str) -> Count? {
   count = try Count.of(try text.replace(",", "").parse_digits(10))
   if text.has(',') and text != count.with_commas() { return none }
   count
+}
+
+// Whether the text spells this amount once its commas are left out.
+pub spec fn shows(text: [u8], units: Int, places: Int) -> Bool {
+  opaque
+
+  spells(text.filter(c => c != ','), units, places)
+}
+
+proof fn padded_digits_read_back(number: Int, places: Places) {
+  require places > 0, 0 <= number < pow10(places)
+
+  spec digits = zero_padded(number, places)
+  claim is_digits(digits) and digits.size == places and value_of_digits(digits, 10) == number
+
+  pow10_grows(places, 18)
+  number_reads_back(number, places)
+}
+
+proof fn parts_spell(whole: [u8], fraction: [u8]) {
+  require is_digits(whole), is_digits(fraction), whole.size > 0
+
+  spec units = value_of_digits(whole, 10) * pow10(fraction.size) + value_of_digits(fraction, 10)
+  claim spells(whole + ['.'] + fraction, units, fraction.size)
+
+  prove (whole + ['.'] + fraction).find('.') == whole.size
+}
+
+// Writes `units` of the last of this many decimal places, with commas between the thousands.
+pub fn written(units: Int, places: Places) -> Text {
+  require units >= 0
+  claim shows(result.bytes, units, places)
+
+  scale = power_of_ten(places)
+  (whole, fraction) = (units / scale, units % scale)
+  proof decimal_without_commas(whole)
+  proof decimal_back(whole)
+  if places == 0 { return whole.with_commas() }
+
+  proof padded_digits_read_back(fraction, places)
+  proof parts_spell(decimal(whole), zero_padded(fraction, places))
+  prove zero_padded(fraction, places).filter(c => c != ',') == zero_padded(fraction, places)
+  text = "{whole.with_commas()}.{fraction.zero_pad(places)}"
+  prove text.bytes.filter(c => c != ',') == decimal(whole) + ['.'] + zero_padded(fraction, places)
+  text
 }

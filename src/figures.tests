@@ -45,3 +45,9 @@ test "a count's commas have to be between all of its thousands" {
   expect parse_count(each("", ",", "0", "20,00", ",200", "200,", "1000,000", "0,200", "2.000"))
     is none
 }
+
+test written {
+  0, 0           => "0"
+  5, 3           => "0.005"
+  123_456_700, 2 => "1,234,567.00"
+}

@@ -1,4 +1,5 @@
 // The buyer's side of a quote: which prices can be printed, and the total that a price comes to.
+import ./figures
 import ./numbers { Count, plus, rounded_up, times }
 
 pub type Money = Decimal(6)  // An amount in the buyer's currency.
@@ -30,6 +31,15 @@ pub table tick(places: Places) -> Count {
 claim every places: Places { tick(places) * pow10(places) == Money(1).units }
 
 pub fn Invoicing.can_print(self, price: Price) -> Bool { price.units % tick(@price_places) == 0 }
+
+// The code and its claims share `can_print`, so this says what it means in another way: moving the
+// point by the agreed decimals leaves a whole number.
+pub proof fn printable_prices_fit_their_decimals(invoicing: Invoicing, price: Price) {
+  spec moved = price.units * pow10(invoicing.price_places)
+  claim invoicing.can_print(price) == (moved % Money(1).units == 0) by {
+    cases invoicing.price_places
+  }
+}
 
 // Whether `total` is `amount` under the agreed rounding. Both are in Money's units.
 pub spec fn Invoicing.rounds_to(self, amount: Int, total: Int) -> Bool {
@@ -92,11 +102,11 @@ pub fn Invoicing.lowest_price(self, needed: Price, quantity: Count) -> Price {
 }
 
 // Writes an amount with exactly this many decimals. It never drops a digit that isn't 0.
-pub fn printed(amount: Money, places: Places) -> Text {
+pub fn printed(amount: Total, places: Places) -> Text {
   require amount.units % tick(places) == 0
+  claim figures.shows(result.bytes, amount.units / tick(places), places)
 
-  text = amount.text()
-  text[..text.size - (Money.places - places)].trim_suffix(".").with_commas()
+  figures.written(amount.units / tick(places), places)
 }
 
 pub proof fn everyday_totals_fit(invoicing: Invoicing, needed: Price, quantity: Count) {

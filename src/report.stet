@@ -1,28 +1,50 @@
 // Puts deals into words and tables.
 import printf
 import unicode
+import ./figures { shows }
 import ./invoice
 import ./ladder { Rung }
-import ./numbers { Cny }
+import ./numbers { Cost }
 import ./offer { Verdict }
-import ./pricing { Deal, Rate }
+import ./pricing { Deal, Percent, Rate }
 import ./sheet { Sheet }
 
 fn rate_text(rate: Rate) -> Text { rate.text().without_trailing_zeros() }
 
 // Rounded up to a fen, so that a cost never looks lower than it is.
-fn cny_text(amount: Cny) -> Text {
-  fen = amount.units.ceil_div(10_000)
-  "{(fen / 100).with_commas()}.{(fen % 100).zero_pad(2)}"
-}
+fn cny_text(amount: Cost) -> Text { figures.written(amount.units.ceil_div(10_000), 2) }
 
 fn price_text(sheet: Sheet, deal: Deal) -> Text {
   invoice.printed(deal.price, sheet.terms.invoicing.price_places)
 }
 
+spec fn shows_percent(text: [u8], units: Int) -> Bool {
+  opaque
+
+  start = Int(units < 0)
+  text.size > start
+    and (units >= 0 or text[0] == '-')
+    and text.last() == '%'
+    and shows(text[start..text.size - 1], units.abs(), 2)
+}
+
+fn percent_text(percent: Percent) -> Text {
+  claim shows_percent(result.bytes, percent.units)
+
+  digits = figures.written(percent.units.abs(), Percent.places)
+  if percent < 0 { "-{digits}%" } else { "{digits}%" }
+}
+
 fn margin_text(sheet: Sheet, deal: Deal, rate: Rate) -> Text {
+  // A margin never looks better on the screen than it is.
+  spec shown = sheet.terms.margin_units(deal, rate)
+  claim if succeeds and deal.total > 0 {
+    shows_percent(result.bytes, shown)
+      and sheet.terms.leaves(shown, deal.total.units, rate.units, deal.cost.units)
+  }
+
   margin = sheet.terms.margin(deal, rate) else return "n/a"
-  "{margin.text().with_commas()}%"
+  percent_text(margin)
 }
 
 fn heading(sheet: Sheet) -> Text {
