@@ -2,8 +2,8 @@
 import printf
 import unicode
 import ./figures { shows }
-import ./invoice
-import ./ladder { Rung }
+import ./invoice { Money, Places }
+import ./ladder { Collapse, Rung }
 import ./numbers { Cost }
 import ./offer { Verdict }
 import ./pricing { Deal, Percent, Rate }
@@ -14,7 +14,19 @@ fn rate_text(rate: Rate) -> Text { rate.text().without_trailing_zeros() }
 // Rounded up to a fen, so that a cost never looks lower than it is.
 fn cny_text(amount: Cost) -> Text { figures.written(amount.units.ceil_div(10_000), 2) }
 
+// Whether the cell has all of the amount's digits within this many decimals.
+spec fn shows_money(cell: Text, amount: Money, places: Places) -> Bool {
+  tick = invoice.tick(places)
+  amount.units % tick == 0 and shows(cell.bytes, amount.units / tick, places)
+}
+
+spec fn shows_price(cell: Text, sheet: Sheet, deal: Deal) -> Bool {
+  shows_money(cell, deal.price, sheet.terms.invoicing.price_places)
+}
+
 fn price_text(sheet: Sheet, deal: Deal) -> Text {
+  claim shows_price(result, sheet, deal)
+
   invoice.printed(deal.price, sheet.terms.invoicing.price_places)
 }
 
@@ -35,13 +47,18 @@ fn percent_text(percent: Percent) -> Text {
   if percent < 0 { "-{digits}%" } else { "{digits}%" }
 }
 
+// A margin never looks better on the screen than it is.
+spec fn shows_margin(cell: Text, sheet: Sheet, deal: Deal, rate: Rate) -> Bool {
+  opaque
+
+  if deal.total == 0 { return cell == "n/a" }
+  shown = sheet.terms.margin_units(deal, rate)
+  shows_percent(cell.bytes, shown)
+    and sheet.terms.leaves(shown, deal.total.units, rate.units, deal.cost.units)
+}
+
 fn margin_text(sheet: Sheet, deal: Deal, rate: Rate) -> Text {
-  // A margin never looks better on the screen than it is.
-  spec shown = sheet.terms.margin_units(deal, rate)
-  claim if succeeds and deal.total > 0 {
-    shows_percent(result.bytes, shown)
-      and sheet.terms.leaves(shown, deal.total.units, rate.units, deal.cost.units)
-  }
+  claim if succeeds { shows_margin(result, sheet, deal, rate) }
 
   margin = sheet.terms.margin(deal, rate) else return "n/a"
   percent_text(margin)
@@ -58,8 +75,30 @@ fn aligned(rows: [List<Text>]) -> Text {
   unicode.format_table(rows, List.filled(rows[0].size, unicode.Align.right))
 }
 
+fn deal_row(sheet: Sheet, deal: Deal) -> List<Text> {
+  claim if succeeds {
+    result is [quantity, _, _, _, _, price, total, at_worst, at_best]
+      and quantity.bytes == decimal_with_commas(deal.quantity)
+      and shows_price(price, sheet, deal)
+      and shows_money(total, deal.total, sheet.terms.invoicing.total_places)
+      and shows_margin(at_worst, sheet, deal, sheet.terms.rates.worst)
+      and shows_margin(at_best, sheet, deal, sheet.terms.rates.best)
+  }
+
+  [
+    deal.quantity.with_commas(),
+    deal.shipment.cartons.with_commas(),
+    deal.shipment.chargeable.text().without_trailing_zeros().with_commas(),
+    cny_text(deal.shipment.freight),
+    cny_text(deal.cost),
+    price_text(sheet, deal),
+    invoice.printed(deal.total, sheet.terms.invoicing.total_places),
+    margin_text(sheet, deal, sheet.terms.rates.worst),
+    margin_text(sheet, deal, sheet.terms.rates.best),
+  ]
+}
+
 fn deal_table(sheet: Sheet, deals: [Deal]) -> Text {
-  rates = sheet.terms.rates
   var rows: List<List<Text>> = [
     [
       "Quantity",
@@ -70,43 +109,43 @@ fn deal_table(sheet: Sheet, deals: [Deal]) -> Text {
       "Price",
       "Total",
       "Margin",
-      "At {rate_text(rates.best)}",
+      "At {rate_text(sheet.terms.rates.best)}",
     ],
   ]
-  for deal in deals {
-    rows.push([
-      deal.quantity.with_commas(),
-      deal.shipment.cartons.with_commas(),
-      deal.shipment.chargeable.text().without_trailing_zeros().with_commas(),
-      cny_text(deal.shipment.freight),
-      cny_text(deal.cost),
-      price_text(sheet, deal),
-      invoice.printed(deal.total, sheet.terms.invoicing.total_places),
-      margin_text(sheet, deal, rates.worst),
-      margin_text(sheet, deal, rates.best),
-    ])
-  }
-
+  for deal in deals { rows.push(deal_row(sheet, deal)) }
   aligned(rows)
 }
 
+fn collapse_row(sheet: Sheet, quote: Deal, collapse: Collapse) -> List<Text> {
+  claim if succeeds {
+    result is [price, quoted_for, first_at, first_margin, worst_at, worst_margin, needs, _]
+      and shows_price(price, sheet, quote)
+      and quoted_for.bytes == decimal_with_commas(quote.quantity)
+      and first_at.bytes == decimal_with_commas(collapse.first.quantity)
+      and shows_margin(first_margin, sheet, collapse.first, sheet.terms.rates.worst)
+      and worst_at.bytes == decimal_with_commas(collapse.worst.quantity)
+      and shows_margin(worst_margin, sheet, collapse.worst, sheet.terms.rates.worst)
+      and shows_price(needs, sheet, collapse.needs)
+  }
+
+  [
+    price_text(sheet, quote),
+    quote.quantity.with_commas(),
+    collapse.first.quantity.with_commas(),
+    margin_text(sheet, collapse.first, sheet.terms.rates.worst),
+    collapse.worst.quantity.with_commas(),
+    margin_text(sheet, collapse.worst, sheet.terms.rates.worst),
+    price_text(sheet, collapse.needs),
+    collapse.count.with_commas(),
+  ]
+}
+
 fn collapse_table(sheet: Sheet, rungs: [Rung]) -> Text {
-  worst_rate = sheet.terms.rates.worst
   var rows: List<List<Text>> = [
     ["Price", "Quoted for", "First at", "Margin", "Worst at", "Margin", "Needs", "Collapses"],
   ]
   for rung in rungs {
-    collapse = rung.collapse else continue
-    rows.push([
-      price_text(sheet, rung.quote),
-      rung.quote.quantity.with_commas(),
-      collapse.first.quantity.with_commas(),
-      margin_text(sheet, collapse.first, worst_rate),
-      collapse.worst.quantity.with_commas(),
-      margin_text(sheet, collapse.worst, worst_rate),
-      price_text(sheet, collapse.needs),
-      collapse.count.with_commas(),
-    ])
+    if rung.collapse is some(collapse) { rows.push(collapse_row(sheet, rung.quote, collapse)) }
   }
 
   aligned(rows)
