@@ -57,6 +57,19 @@ test "a ladder with no collapse says so" with scenarios {
   })
 }
 
+test "the all-clear says how far the prices were tried" with scenarios {
+  // The price for 20,000 loses money at 20,001, but that's the next rung, which has its own.
+  all_clear = """
+    Each was tried up to the next rung, and the top one up to twice its cartons.
+    Opening another carton doesn't collapse the margin at any of them.
+
+    """
+  with_tool(() => {
+    expect run_command("ladder buttons 20000 20001").stdout.ends_with(all_clear)
+    expect not run_command("ladder buttons 20000 20002").stdout.contains("doesn't collapse")
+  })
+}
+
 test "an offer that earns the margin is accepted" with scenarios {
   expected = """
     18L resin shirt button, in USD a piece

@@ -151,16 +151,22 @@ fn collapse_table(sheet: Sheet, rungs: [Rung]) -> Text {
   aligned(rows)
 }
 
-pub fn ladder(sheet: Sheet, rungs: [Rung]) -> Text {
-  collapses = if rungs.all(rung => rung.collapse is none) {
-    "Opening another carton doesn't collapse the margin at any of them.\n"
-  } else {
-    "If the buyer keeps a price and orders more, the margin collapses as another carton opens:\n\n"
-      + collapse_table(sheet, rungs)
+const all_clear = "Each was tried up to the next rung, and the top one up to twice its cartons.\n"
+  + "Opening another carton doesn't collapse the margin at any of them.\n"
+
+fn collapses(sheet: Sheet, rungs: [Rung]) -> Text {
+  claim if succeeds {
+    (result == all_clear) == every rung in rungs { rung.collapse is none }
   }
 
+  if rungs.all(rung => rung.collapse is none) { return all_clear }
+  "If the buyer keeps a price and orders more, the margin collapses as another carton opens:\n\n"
+    + collapse_table(sheet, rungs)
+}
+
+pub fn ladder(sheet: Sheet, rungs: [Rung]) -> Text {
   "{heading(sheet)}\n{deal_table(sheet, rungs.map(rung => rung.quote))}\n"
-    + "Each price is for its exact quantity.\n{collapses}"
+    + "Each price is for its exact quantity.\n{collapses(sheet, rungs)}"
 }
 
 fn suggestions(sheet: Sheet, verdict: Verdict) -> Text {
