@@ -51,11 +51,38 @@ fn bad_price(costs: Sheet, text: Str) -> BadInput {
 }
 
 fn run_ladder(costs: Sheet, asked: [Text]) -> Answer {
+  // The ladder is built on this sheet, for the quantities as they were typed.
+  claim before ladder.build(terms, counts) {
+    terms == costs.terms
+      and if asked.is_empty() {
+        counts == costs.ladder
+      } else {
+        counts.size == asked.size
+          and every at, text in asked { figures.spells_count(text.bytes, counts[at]) }
+      }
+  }
+
+  claim if succeeds {
+    any ladder.build(_, _) returned rungs { report.ladder(costs, rungs) returned result.text }
+  }
+
   quantities = if asked.is_empty() { copy costs.ladder } else { asked.map(read_quantity) }
   Answer { text: report.ladder(costs, ladder.build(costs.terms, quantities)) }
 }
 
 fn run_offer(costs: Sheet, quantity: Count, price_text: Str) -> Answer {
+  // The report and the exit code come from the verdict on this sheet, for the price as it was
+  // typed.
+  claim if succeeds {
+    any offer.judge(terms, count, offered) returned judged {
+      terms == costs.terms
+        and count == quantity
+        and figures.spells(price_text.bytes, offered.units, Money.places)
+        and report.counteroffer(costs, judged) returned result.text
+        and result.exit_code == if terms.earns_enough(judged.offer) { 0 } else { 1 }
+    }
+  }
+
   price = parse_price(price_text) else fail bad_price(costs, price_text)
   verdict = offer.judge(costs.terms, quantity, price) catch Unprintable {} {
     fail bad_price(costs, price_text)

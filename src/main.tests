@@ -135,6 +135,9 @@ test "bad input prints no prices, and exits with 2" with scenarios {
     write_file("typo", buttons().replace("3%", "3"))
     expect run_command("ladder typo")
       == bad_input("typo:21: commission must be from 0% to 99.99%, with its % sign")
+    write_file("empty", "")
+    expect run_command("ladder empty")
+      == bad_input("empty: item is missing: give the name of the goods")
     expect run_command("ladder x") == bad_input(`"x": no such file or folder`)
     expect run_command("ladder buttons 10 0")
       == bad_input(`a quantity must be a whole number above 0, not "0"`)
