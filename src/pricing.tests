@@ -34,3 +34,10 @@ test "a trillion pieces are priced, and an order past 64 bits is refused" {
   expect plain.quote(1_000_000_000_000).price == 0.0133
   expect plain.quote(1_000_000_000_000_000) fails TooLarge {}
 }
+
+test "a sum of costs, or a total, that's past 64 bits is refused" {
+  expect Terms { ..plain, order_cost: Cny.units(Int.max_value()) }.quote(1) fails TooLarge {}
+
+  worthless = Rates { worst: 0.00000001, best: 7 }
+  expect Terms { ..plain, order_cost: 1_000_000, rates: worthless }.quote(1) fails TooLarge {}
+}

@@ -2,6 +2,7 @@
 """Compares what the built program prints with a slow model in exact fractions, on random sheets."""
 import os
 import random
+import re
 import subprocess
 from collections import Counter
 from fractions import Fraction as F
@@ -16,39 +17,96 @@ def pick(choices):
     return rng.choice(choices.split())
 
 
+def round_figures():
+    """Returns settings and bands from a few round values, which often land right on a boundary."""
+    settings = {
+        "item": "Snap", "currency": "USD",
+        "piece-cost": pick("0.000731 0.02 0.0235 0.85"),
+        "carton-cost": pick("0 6.5"), "order-cost": pick("0 0 35.01 180"),
+        "carton-pieces": pick("1 144 500 20000"), "carton-kg": pick("0.013 2 11.2"),
+        "carton-cm": " ".join(pick("1 10 25.5 40") for _ in range(3)),
+        "cm3-per-kg": pick("1000 5000 6000"), "weight-step-kg": pick("0.001 0.5 1 10"),
+        "freight-minimum": pick("0 0 320"),
+        "commission": pick("0% 3% 12.55%"), "min-margin": pick("0% 15% 40.01%"),
+        "exchange-rates": f"{pick('0.0461 6.9 7')} {pick('5 7 7.31234567')}",
+        "price-decimals": pick("0 2 3 4 4 5 6"), "total-decimals": pick("0 1 2 2 3 6"),
+        "total-rounding": rng.choice(list(ROUNDINGS)),
+    }
+    starts = ["0"] + rng.sample(["2", "10.5", "45", "100"], rng.randrange(4))
+    bands = [(start, pick("0 1.125 27.5 42"), pick("0 0 15")) for start in starts]
+    rng.shuffle(bands)
+    return settings, bands
+
+
+def figure(whole_digits, decimals, least=0):
+    """Returns random digits, up to this many on each side of the point, in any form that's allowed."""
+    while True:
+        whole = "".join(rng.choices("0123456789", k=rng.randint(0, whole_digits)))
+        fraction = "".join(rng.choices("0123456789", k=rng.randint(0, decimals)))
+        text = f"{whole}.{fraction}{rng.choice(['', '', '0' * 20])}" if rng.randrange(4) else whole
+        if text.strip(".") and F(text) >= least:
+            return text
+
+
+def positive(whole_digits, decimals):
+    return figure(whole_digits, decimals, least=F(1, 10**decimals))
+
+
+def count_text(count):
+    return rng.choice([f"{count}", f"{count:,}"])
+
+
+def any_figures():
+    """Returns settings and bands in which every digit is random, so that a misread one shows."""
+    commission, min_margin = "100", "0"
+    while F(commission) + F(min_margin) >= 100:
+        commission, min_margin = figure(2, 2), figure(2, 2)
+
+    settings = {
+        "item": "Snap #5 = 四合扣", "currency": pick("USD EUR JPY"),
+        "piece-cost": positive(1, 6), "carton-cost": figure(2, 6), "order-cost": figure(4, 6),
+        "carton-pieces": count_text(rng.randint(1, 10 ** rng.randint(1, 5))),
+        "carton-kg": positive(2, 3), "carton-cm": " ".join(positive(2, 1) for _ in range(3)),
+        "cm3-per-kg": count_text(rng.randint(1, 10 ** rng.randint(1, 4))),
+        "weight-step-kg": positive(1, 3), "freight-minimum": figure(3, 6),
+        "commission": f"{commission}%", "min-margin": f"{min_margin}%",
+        "exchange-rates": "\t".join(figure(2, 8, least=F(1, 1000)) for _ in range(rng.randint(1, 2))),
+        "price-decimals": str(rng.randint(0, 6)), "total-decimals": str(rng.randint(0, 6)),
+        "total-rounding": rng.choice(list(ROUNDINGS)),
+    }
+    starts = {F(start): start for start in ["0"] + [figure(3, 3) for _ in range(rng.randrange(6))]}
+    return settings, [(start, figure(2, 3), rng.choice(["", figure(3, 6)])) for start in starts.values()]
+
+
+def write_sheet(pairs):
+    """Writes the file `sheet`, in any order and with any of the spacing that an editor might leave."""
+    def gap():
+        return rng.choice(["", " ", " \t "])
+
+    lines = [f"{gap()}{name}{gap()}={gap()}{value}{gap()}" for name, value in pairs]
+    lines += [gap(), f"{gap()}# order-cost = 999", "#freight-band = 0.001 999"]
+    rng.shuffle(lines)
+    with open("sheet", "w", encoding=pick("utf-8 utf-8-sig"), newline=rng.choice(["\n", "\r\n"])) as file:
+        file.write("\n".join(lines) + rng.choice(["", "\n"]))
+
+
 class Sheet:
-    """Writes a random sheet to the file `sheet`, and works out what it should give."""
+    """Writes a sheet with these figures and a random ladder, and works out what it should give."""
 
-    def __init__(self):
-        settings = {
-            "item": "Snap", "currency": "USD",
-            "piece-cost": pick("0.000731 0.02 0.0235 0.85"),
-            "carton-cost": pick("0 6.5"), "order-cost": pick("0 0 35.01 180"),
-            "carton-pieces": pick("1 144 500 20000"), "carton-kg": pick("0.013 2 11.2"),
-            "carton-cm": " ".join(pick("1 10 25.5 40") for _ in range(3)),
-            "cm3-per-kg": pick("1000 5000 6000"), "weight-step-kg": pick("0.001 0.5 1 10"),
-            "freight-minimum": pick("0 0 320"),
-            "commission": pick("0% 3% 12.55%"), "min-margin": pick("0% 15% 40.01%"),
-            "exchange-rates": f"{pick('0.0461 6.9 7')} {pick('5 7 7.31234567')}",
-            "price-decimals": pick("0 2 3 4 4 5 6"), "total-decimals": pick("0 1 2 2 3 6"),
-            "total-rounding": rng.choice(list(ROUNDINGS)), "ladder": "1",
-        }
-        starts = ["0"] + rng.sample(["2", "10.5", "45", "100"], rng.randrange(4))
-        bands = [(start, pick("0 1.125 27.5 42"), pick("0 0 15")) for start in starts]
-        rng.shuffle(bands)
-        with open("sheet", "w") as file:
-            file.writelines(f"{name} = {value}\n" for name, value in settings.items())
-            file.writelines(f"freight-band = {' '.join(band)}\n" for band in bands)
-
+    def __init__(self, settings, bands):
         self.settings = settings
-        self.bands = [tuple(map(F, band)) for band in bands]
-        self.rates = sorted(map(F, settings["exchange-rates"].split()))
-        self.pieces = int(settings["carton-pieces"])
+        self.bands = [(F(start), F(per_kg), F(flat or 0)) for start, per_kg, flat in bands]
+        rates = [F(rate) for rate in settings["exchange-rates"].split()]
+        self.rates = [min(rates), max(rates)]
+        self.pieces = int(self["carton-pieces"])
         self.places = int(settings["price-decimals"])
         self.tick = F(1, 10**self.places)
+        self.ladder = [some_quantity(self) for _ in range(3)]
+        write_sheet([*settings.items(), ("ladder", " ".join(map(count_text, self.ladder))),
+                     *(("freight-band", " ".join(band)) for band in bands)])
 
     def __getitem__(self, name):
-        value = self.settings[name]
+        value = self.settings[name].replace(",", "")
         return F(value[:-1]) / 100 if value.endswith("%") else F(value)
 
     def costs(self, quantity):
@@ -98,7 +156,7 @@ class Sheet:
 
 def run(*arguments):
     """Returns the exit code, the output, and the rows of numbers in its tables."""
-    done = subprocess.run([os.environ["PROGRAM"], *map(str, arguments)], capture_output=True, text=True)
+    done = subprocess.run([os.environ["PROGRAM"], *map(str, arguments)], capture_output=True, encoding="utf-8")
     lines = [line.replace(",", "").replace("%", "").split() for line in done.stdout.splitlines()]
     rows = [[None if cell == "n/a" else F(cell) for cell in line]
             for line in lines if line and line[0][0].isdigit()]
@@ -113,9 +171,15 @@ def some_quantity(sheet):
     return max(1, rng.randrange(12) * sheet.pieces + rng.choice([0, 1, rng.randrange(sheet.pieces)]))
 
 
-def check_ladder(sheet):
-    asked = [some_quantity(sheet) for _ in range(4)]
-    rungs = sorted(set(asked))
+def check_heading(sheet, output):
+    margin, worst, currency, best = re.search(
+        r"margin is (\S+)% at the worst rate, (\S+) CNY to the (\w+)\..*Margin +At (\S+)", output, re.S).groups()
+    expected = (sheet["min-margin"], sheet.rates, sheet.settings["currency"])
+    expect((F(margin) / 100, [F(worst), F(best)], currency) == expected, output, expected)
+
+
+def check_ladder(sheet, asked):
+    rungs = sorted(set(asked or sheet.ladder))
     ends = rungs[1:] + [2 * sheet.costs(rungs[-1])[0] * sheet.pieces + 1]
     quotes, collapses = [], []
     for quantity, end in zip(rungs, ends):
@@ -128,8 +192,12 @@ def check_ladder(sheet):
             collapses.append([price, quantity, *short[0], *worst, sheet.lowest(worst[0]), len(short)])
             seen["worst is first" if worst == short[0] else "worst is later"] += 1
 
-    code, output, rows = run("ladder", "sheet", *asked)
+    code, output, rows = run("ladder", "sheet", *map(count_text, asked))
     expect((code, rows) == (0, quotes + collapses), output, quotes + collapses)
+    expect(("doesn't collapse" in output) == (not collapses), output, collapses)
+    check_heading(sheet, output)
+    if not collapses:
+        seen["all clear"] += 1
 
 
 def nearest(sheet, quantity, price):
@@ -150,17 +218,23 @@ def check_offer(sheet):
     others = [] if is_accepted else nearest(sheet, quantity, price)
     seen["accepted" if is_accepted else "suggestions" if others else "no suggestions"] += 1
 
-    code, output, rows = run("offer", "sheet", quantity, sheet.price_text(price).replace(",", ""))
+    code, output, rows = run("offer", "sheet", count_text(quantity), sheet.price_text(price).replace(",", ""))
     expected = [sheet.row(n, price) for n in [quantity, *others]]
     expect((code, rows) == (0 if is_accepted else 1, expected), output, expected)
     verdict = (f"{'ACCEPT' if is_accepted else 'REFUSE'} {quantity:,} at {sheet.price_text(price)}. "
                f"The lowest price for that quantity is {sheet.price_text(lowest)}.")
     expect(verdict in output, output, verdict)
+    none_nearby = f"No round quantity from {ceil(F(quantity, 10)):,} to {10 * quantity:,} makes"
+    expect((none_nearby in output) == (not is_accepted and not others), output, others)
+    check_heading(sheet, output)
 
 
-for _ in range(120):
-    sheet = Sheet()
-    check_ladder(sheet)
-    check_offer(sheet)
+for draw in (round_figures, any_figures):
+    seen.clear()
+    for _ in range(120):
+        sheet = Sheet(*draw())
+        check_ladder(sheet, [])
+        check_ladder(sheet, [some_quantity(sheet) for _ in range(4)])
+        check_offer(sheet)
 
-assert len(seen) == 5, f"the random sheets missed a kind of case: {seen}"
+    assert len(seen) == 6, f"the sheets from {draw.__name__} missed a kind of case: {seen}"
