@@ -41,7 +41,7 @@ proof fn zeros_scale(digits: [u8], kept: Int) {
 }
 
 fn power_of_ten(places: Places) -> Count {
-  claim result == pow10(places) by { cases places }
+  claim result == pow10(places)
 
   10.pow(places)
 }
@@ -105,9 +105,6 @@ proof fn padded_digits_read_back(number: Int, places: Places) {
 
   spec digits = zero_padded(number, places)
   claim is_digits(digits) and digits.size == places and value_of_digits(digits, 10) == number
-
-  pow10_grows(places, 18)
-  number_reads_back(number, places)
 }
 
 proof fn parts_spell(whole: [u8], fraction: [u8]) {
@@ -115,8 +112,6 @@ proof fn parts_spell(whole: [u8], fraction: [u8]) {
 
   spec units = value_of_digits(whole, 10) * pow10(fraction.size) + value_of_digits(fraction, 10)
   claim spells(whole + ['.'] + fraction, units, fraction.size)
-
-  prove (whole + ['.'] + fraction).find('.') == whole.size
 }
 
 // Writes `units` of the last of this many decimal places, with commas between the thousands.

@@ -98,12 +98,8 @@ pub proof fn shipment_is_unique(
   require is_shipment(a, quantity, carton, tariff), is_shipment(b, quantity, carton, tariff)
   claim a == b
 
-  prove a.cartons == b.cartons
-
   step = tariff.weight_step.units
   prove a.chargeable.units - step < b.chargeable.units
-  prove b.chargeable.units - step < a.chargeable.units
-  prove a.chargeable == b.chargeable
 }
 
 // Leaving a carton part empty never saves any freight.
@@ -133,10 +129,6 @@ pub proof fn everyday_orders_ship(quantity: Count, carton: Carton, tariff: Tarif
 
   cartons = quantity.ceil_div(carton.pieces)
   prove cartons <= 1_000_000
-  prove carton.length.units * carton.width.units <= 1_000_000
-  mm3 = carton.length.units * carton.width.units * carton.height.units
-  prove cartons * mm3 <= 1_000_000_000_000_000
-  prove (cartons * mm3).ceil_div(tariff.cm3_per_kg) <= 1_000_000_000_000
   weight = chargeable_weight(cartons, carton, tariff)
   prove weight <= 1_000_001_000
   prove tariff.band_for(weight).per_kg.units * weight.units <= 500_000 * 1_000_001_000_000

@@ -36,9 +36,7 @@ pub fn Invoicing.can_print(self, price: Price) -> Bool { price.units % tick(@pri
 // point by the agreed decimals leaves a whole number.
 pub proof fn printable_prices_fit_their_decimals(invoicing: Invoicing, price: Price) {
   spec moved = price.units * pow10(invoicing.price_places)
-  claim invoicing.can_print(price) == (moved % Money(1).units == 0) by {
-    cases invoicing.price_places
-  }
+  claim invoicing.can_print(price) == (moved % Money(1).units == 0)
 }
 
 // Whether `total` is `amount` under the agreed rounding. Both are in Money's units.
@@ -55,7 +53,7 @@ pub spec fn Invoicing.rounds_to(self, amount: Int, total: Int) -> Bool {
 
 pub proof fn total_is_unique(invoicing: Invoicing, amount: Int, a: Total, b: Total) {
   require invoicing.rounds_to(amount, a.units), invoicing.rounds_to(amount, b.units)
-  claim a == b by { cases invoicing.total_places }
+  claim a == b
 }
 
 // Returns the least amount that rounds to `total`, which is a whole number of ticks.

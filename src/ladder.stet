@@ -108,6 +108,7 @@ fn find_shortfalls(terms: Terms, price: Price, from: Count, to: Count) -> Shortf
 
   var found: Shortfalls? = none
   for full_cartons in from..to {
+    // What has been found so far accounts for every carton that has been tried.
     invariant sums_up(terms, found, price, from, full_cartons)
 
     deal = shortfall_after(terms, price, full_cartons) else continue
@@ -131,18 +132,16 @@ fn make_rung(terms: Terms, quote: Deal, last: Count) -> Rung {
 
   from = quote.shipment.cartons
   to = last.ceil_div(terms.carton.pieces)
+
+  // Counting in cartons, as the search does, reaches just the quantities that `is_collapse` names.
   prove every deal: Deal {
     is_collapse(terms, quote, last, deal) == is_shortfall_in(terms, deal, quote.price, from, to)
-  } by {
-    cartons_match_quantities(terms, quote, last, deal)
   }
 
   prove every deal: Deal {
     if is_collapse(terms, quote, last, deal) {
       deal.quantity == (deal.shipment.cartons - 1) * terms.carton.pieces + 1
     }
-  } by {
-    cartons_match_quantities(terms, quote, last, deal)
   }
 
   Shortfalls { first, worst, count } = find_shortfalls(terms, quote.price, from, to)
@@ -176,7 +175,6 @@ fn quote_each(terms: Terms, quantities: [Count]) -> List<Deal> {
   var quotes = List<Deal>()
   for at, quantity in sorted {
     invariant quotes.size == at and every done in 0..at { quotes[done].quantity == sorted[done] }
-    invariant every quote in quotes { terms.is_quote(quote) }
 
     quotes.push(terms.quote(quantity))
   }

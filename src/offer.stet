@@ -30,12 +30,7 @@ fn round_step(quantity: Count, unit: Count) -> Count {
   claim result == step_for(quantity, unit)
 
   var step = unit
-  while quantity / step >= 1000 {
-    invariant step_for(quantity, step) == step_for(quantity, unit)
-
-    step *= 10
-  }
-
+  while quantity / step >= 1000 { step *= 10 }
   step
 }
 
@@ -102,11 +97,7 @@ fn first_acceptable(terms: Terms, price: Price, quantities: [Count]) -> Deal? {
     }
   }
 
-  for at, quantity in quantities {
-    invariant every other: Deal {
-      if is_acceptable(terms, other, price) { not quantities[..at].has(other.quantity) }
-    }
-
+  for quantity in quantities {
     if acceptable_deal(terms, quantity, price) is some(deal) { return deal }
   }
 
@@ -129,7 +120,6 @@ fn multiples(step: Count, least: Count, greatest: Int) -> List<Count> {
   var found = List<Count>()
   for n in first..=greatest / step { found.push(n * step) }
   prove found.size == max(greatest / step + 1 - first, 0)
-  prove every at in 0..found.size { found[at] == (first + at) * step }
   prove every n: Count {
     if least <= n <= greatest and n % step == 0 {
       0 <= n / step - first < found.size and found[n / step - first] == n

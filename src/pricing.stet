@@ -75,7 +75,10 @@ pub proof fn deal_is_unique(terms: Terms, a: Deal, b: Deal) {
   require terms.adds_up(a), terms.adds_up(b), a.quantity == b.quantity, a.price == b.price
   claim a == b
 
+  // The quantity settles the shipment, and so the cost.
   freight.shipment_is_unique(a.shipment, b.shipment, a.quantity, terms.carton, terms.tariff)
+
+  // An amount rounds to only one total.
   invoice.total_is_unique(terms.invoicing, a.price.units * a.quantity, a.total, b.total)
 }
 

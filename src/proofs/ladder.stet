@@ -4,8 +4,6 @@ part of ladder
 proof fn shortfall_opens_a_carton(terms: Terms, deal: Deal, price: Price, full_cartons: Int) {
   require is_shortfall(terms, deal, price, full_cartons)
   claim deal.shipment.cartons == full_cartons + 1
-
-  prove terms.adds_up(deal)
 }
 
 spec fn is_shortfall_in(terms: Terms, deal: Deal, price: Price, from: Int, to: Int) -> Bool {
@@ -26,29 +24,4 @@ spec fn sums_up(terms: Terms, found: Shortfalls?, price: Price, from: Int, to: I
         first.shipment.cartons <= deal.shipment.cartons and is_as_bad(terms, worst, deal)
       }
     }
-}
-
-// Counting in cartons, as the search does, reaches just the quantities that `is_collapse` names.
-proof fn cartons_match_quantities(terms: Terms, quote: Deal, last: Count, deal: Deal) {
-  require terms.adds_up(quote)
-  claim is_collapse(terms, quote, last, deal) == is_shortfall_in(
-    terms,
-    deal,
-    quote.price,
-    quote.shipment.cartons,
-    last.ceil_div(terms.carton.pieces),
-  )
-  claim if is_collapse(terms, quote, last, deal) {
-    deal.quantity == (deal.shipment.cartons - 1) * terms.carton.pieces + 1
-  }
-
-  pieces = terms.carton.pieces
-  full_cartons = deal.shipment.cartons - 1
-  if falls_short(terms, deal, quote.price) {
-    prove full_cartons * pieces < deal.quantity <= full_cartons * pieces + pieces
-    prove (deal.quantity - 1) / pieces == full_cartons
-    prove ((deal.quantity - 1) % pieces == 0) == (deal.quantity == full_cartons * pieces + 1)
-    prove (quote.quantity <= full_cartons * pieces) == (quote.shipment.cartons <= full_cartons)
-    prove (full_cartons * pieces < last) == (full_cartons < last.ceil_div(pieces))
-  }
 }
