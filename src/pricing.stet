@@ -193,6 +193,14 @@ pub proof fn quote_is_safe_at_every_rate(terms: Terms, quantity: Count, rate: Ra
   }
 }
 
+// Nor does any other deal that earns enough, such as an accepted offer or a suggestion.
+pub proof fn enough_is_safe_at_every_rate(terms: Terms, deal: Deal, rate: Rate) {
+  require terms.earns_enough(deal), terms.rates.worst <= rate <= terms.rates.best
+
+  claim terms.leaves(0, deal.total.units, rate.units, deal.cost.units)
+  claim terms.leaves(terms.shares.min_margin.units, deal.total.units, rate.units, deal.cost.units)
+}
+
 // The claims above are about calls that succeed. This one shows that an everyday order is never
 // refused as too large. Its bounds aren't limits of the program.
 pub proof fn everyday_orders_are_quoted(terms: Terms, quantity: Count) {
