@@ -10,6 +10,8 @@
 - **May a shipment be declared heavier to reach a cheaper band?** Some forwarders allow that. We
   assume not, so freight is never underestimated.
 - **How near is "nearby"?** We look from a tenth of the buyer's quantity to ten times it.
+- **How far should a rung's price be tried for collapses?** We stop before the next rung, and at
+  twice the top rung's cartons. The all-clear says so, since a dearer band could lie beyond that.
 
 ## Rules that must always hold
 1. Every price that we quote earns the minimum margin, even at the worst exchange rate.
@@ -19,6 +21,9 @@
 5. A counteroffer is accepted exactly when it earns the minimum margin.
 6. Every quantity that we suggest makes the buyer's price acceptable.
 7. A margin never looks better on the screen than it is.
+8. A ladder has a rung for each quantity asked for, and misses no collapse at the first piece of a
+   carton, as far as it tries each price.
+9. A sheet or a figure is read exactly as it's written, or else refused.
 
 ## Other rules that a user would notice
 - A price is only promised for its exact quantity. Besides the collapses at a new carton, the
@@ -40,3 +45,4 @@
 - Only quantities, `carton-pieces` and `cm3-per-kg` may have commas, and only between thousands.
 - The two exchange rates may be in either order, and one alone is a fixed rate.
 - A ladder's quantities are sorted, and repeats are dropped.
+- A ladder or an offer is also refused as too large if one of the larger orders that it tries is.

@@ -56,7 +56,8 @@ if the output couldn't be written.
 
 Copy [buttons.quote](examples/buttons.quote) or [zippers.quote](examples/zippers.quote), and save it
 as UTF-8. Each line is `name = value`, or a comment that starts with `#`. Every setting is required,
-so write 0 for a cost that you don't have.
+so write 0 for a cost that you don't have. Write figures in plain digits, such as `0.0235`, with no
+sign or exponent, both here and on the command line.
 
 | Setting | Meaning |
 |-|-|
@@ -79,23 +80,55 @@ over 9 trillion CNY, is refused. A ladder tries about ten million cartons a seco
 
 ## What's proved
 
-These hold for the figures that the program works out, for any terms and quantity that it prices:
-- A quoted price earns the minimum margin at every rate in the stated range, and never loses money.
-  No lower printable price earns that margin at the worst rate.
+These hold whenever the program gives an answer.
+
+**Reading**
+- A sheet's terms are exactly what its lines say. Each figure goes to its own setting, digit for
+  digit. No line is ignored but blanks and comments, and no setting or freight band is made up.
+- A quantity or a price on the command line is read as the number that its digits spell.
+
+**Prices.** We quote a price on each rung, under `Needs`, and as an offer's lowest price.
+- Each is printable, earns the minimum margin for its quantity at every rate in the stated range,
+  and never loses money. No lower printable price earns that margin at the worst rate.
 - A total is the price times the quantity, under the agreed rounding.
 - Freight is for the fewest cartons that hold the order, as if all were full. It's charged at the
   first weight step that covers their weight and their volume, in the band for that weight.
-- A counteroffer is accepted exactly when it earns the minimum margin at the worst rate, which is
-  exactly when it's at or above our own price.
-- Every suggested quantity earns that margin at the buyer's price.
-- The first and the worst collapse that are found really do fall short.
-- A margin is the true one, rounded down to 0.01%.
-- An everyday order can always be quoted: up to 100 million pieces, with cartons, costs and rates
-  within the wide bounds of `everyday_orders_are_quoted` in src/pricing.stet.
+
+**Ladders**
+- There's one rung for each different quantity that was asked for, smallest first, and no other.
+- No collapse at the first piece of a carton is missed, up to the next rung, or for the top rung up
+  to twice its cartons. The first, the worst and the count are right, and `Needs` is the price for
+  the worst one's quantity. The all-clear is given exactly when there are none. Nothing is promised
+  beyond that reach, or about a carton's later pieces.
+
+**Counteroffers**
+- One is accepted exactly when it earns the minimum margin at the worst rate, which is exactly when
+  it's at or above our own price.
+- Every suggested quantity is nearby, and earns that margin at the buyer's price.
+- After a refusal, the nearest acceptable round quantity on each side is suggested, in pieces and
+  in whole cartons, if there's one nearby. Quantities that aren't round aren't tried.
+
+**Printing**
+- The quantities, prices, total and margins in a table's row spell the figures that were worked out
+  for it. A margin is the true one, rounded down to 0.01%.
+
+It's also proved that an everyday quantity can always be priced: up to 100 million pieces, with
+cartons, costs and rates within the wide bounds of `everyday_orders_are_quoted` in src/pricing.stet.
+That's about one price, and not about the searches of a whole ladder or offer.
 
 ## What's only tested
 
-Reading the sheet and the command line, and printing the figures, are only tested. So is that the
-ladder has each rung and misses no collapse at a new carton, and that the suggestions are the nearest
-ones. test/model.py compares every figure in the printed tables with a separate model in exact
-fractions, on random sheets. That printing a price or a total drops no digit is checked on every call.
+- That a well-written sheet or figure is accepted, that a ladder or an offer isn't refused as too
+  large without need, and that the program doesn't crash.
+- How the settings' names are spelled, and the messages for bad input.
+- The outer layer of src/main.stet: splitting the command line, handing the file's text and the
+  arguments to the proved code, writing the answer out, and exiting with its code.
+- Putting the report together: which rows go in which table and under which headings, and the
+  sentences around them, including the one with `ACCEPT` or `REFUSE` and the lowest price.
+- The cells for cartons, weight, freight, cost and the number of collapses, and the commas and
+  trailing zeros in amounts.
+- That there are no more suggestions than the nearest ones, and that they're in order.
+
+test/model.py runs the built program on random sheets, some with round figures and some with every
+digit random, and compares the figures and verdicts that it prints with a separate model in exact
+fractions. That a price or a total fits its decimals is also checked each time that one is printed.
