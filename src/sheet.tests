@@ -125,7 +125,7 @@ test "mistakes in the sheet as a whole" {
 }
 
 test "a comment can't swallow a band that an editor shows on the next line" {
-  line_break = each("\r", "\u{85}", "\u{2028}", "\u{2029}")
+  line_break = each("\u{b}", "\u{c}", "\r", "\u{85}", "\u{2028}", "\u{2029}")
   expect complaint("# Peak season{line_break}freight-band = 10 99\n" + buttons())
     == "1: this line has a line break in it that isn't LF or CR LF"
 }
