@@ -1,3 +1,5 @@
+import extra/ucd/breaks
+
 const buttons_file: [u8] = embed "../examples/buttons.quote"
 
 fn buttons() -> Text { buttons_file.utf8_lossy() }
@@ -128,6 +130,34 @@ test "a comment can't swallow a band that an editor shows on the next line" {
   line_break = each("\u{b}", "\u{c}", "\r", "\u{85}", "\u{2028}", "\u{2029}")
   expect complaint("# Peak season{line_break}freight-band = 10 99\n" + buttons())
     == "1: this line has a line break in it that isn't LF or CR LF"
+}
+
+// Whether Unicode's own tables say that a new line has to start after this character.
+fn ends_a_line(c: Char) -> Bool {
+  text = "{c}b"
+  breaks.line_segments(text).any(part => part.break_kind == :mandatory and part.text.is_empty())
+}
+
+// A band on a line of its own has to be read or refused, and any other is just part of the text.
+fn is_read_as_shown(before: Str, c: Char) -> Bool {
+  entries = Entries.from_text("{before}{c}freight-band = 10 99") catch Mistake { .. } {
+    return ends_a_line(c)
+  }
+
+  entries.list.any(entry => entry.setting == :freight_band) == ends_a_line(c)
+}
+
+test "no character hides a band in the free text of a comment or a name" {
+  set_time_limit(120s)
+  before = each("# Peak season", "item = Snap")
+  var misread = List<Text>()
+  for code in 0..=0x10_ffff {
+    if Char.of(u32(code)) is some(c) and not is_read_as_shown(before, c) {
+      misread.push("U+{code.hex(4)}")
+    }
+  }
+
+  expect misread == []
 }
 
 test "a damaged sheet is read or refused, and never panics" (position: u16, new_byte: u8?) {
