@@ -36,8 +36,9 @@
 - A counteroffer with more decimals than `price-decimals` is bad input, and is never rounded.
 - A total that rounds to 0 is refused, and its margin is shown as n/a.
 - Freight and cost are shown rounded up to a fen, but prices are worked out from the exact figures.
-- A sheet's lines end with LF or CR LF. A lone CR or a Unicode line break inside one is bad input,
-  even in a comment, where it could hide a freight band.
+- A sheet's lines end with LF or CR LF. Any other of Unicode's line breaks inside one, such as a
+  lone CR, a vertical tab or a form feed, is bad input. That goes for a comment too, where it could
+  hide a freight band.
 - A figure, on a sheet or the command line, is digits with at most one point, as in `0.5`, `.5` or
   `5.`. A sign or an exponent is bad input. Zeros past the last allowed decimal are ignored.
 - A sheet's numbers are never rounded. Costs take up to 6 decimals, weights and freight rates 3,

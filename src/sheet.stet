@@ -48,7 +48,7 @@ fn Entry.parse<T: Owned>(self, parser: fn(Str) -> T?) -> T {
 
 // Some editors start a new line at these, so a band could look set while it's part of a comment.
 fn has_odd_line_break(line: Str) -> Bool {
-  line.char_list().any(c => c is '\r' | '\u{85}' | '\u{2028}' | '\u{2029}')
+  line.char_list().any(c => c is '\u{b}' | '\u{c}' | '\r' | '\u{85}' | '\u{2028}' | '\u{2029}')
 }
 
 type Entries { list: List<Entry> }
