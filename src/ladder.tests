@@ -33,3 +33,13 @@ test "a dearer band makes a later carton the worst" {
   // 4,001 pieces cost 1,756.02 CNY, which takes 313.575 dollars.
   expect build(dearer, [1000, 7000])[0].collapse?.needs.price == 0.0784
 }
+
+test "a total that's rounded down can make a later collapse need more than the worst one" {
+  whole_dollars = invoice.Invoicing { ..plain.invoicing, total_places: 0, rounding: :down }
+  terms = Terms { ..plain, order_cost: 0, invoicing: whole_dollars }
+  expect lowest_collapse(terms, [20_000])?.1 == 20_001
+  expect terms.quote(20_001).price == 0.0137
+
+  // 21,001 pieces cost 1,608.02 CNY, which takes 288 whole dollars, and 0.0137 comes to only 287.
+  expect build(terms, [20_000])[0].collapse?.needs.price == 0.0138
+}

@@ -70,6 +70,16 @@ test "the all-clear says how far the prices were tried" with scenarios {
   })
 }
 
+test "the price under Needs holds at a collapse whose margin only looks the same" with scenarios {
+  // 1,280,001 and 1,300,001 pieces both show 14.50%, but only the first can take 0.007001.
+  with_tool(() => {
+    write_file("fine", buttons().replace("price-decimals = 4", "price-decimals = 6"))
+    expect run_command("offer fine 1300001 0.007001").exit_code == 1
+    expect run_command("ladder fine 1280000").stdout
+      .ends_with("1,280,001  14.50%  0.007002         64\n")
+  })
+}
+
 test "an offer that earns the margin is accepted" with scenarios {
   expected = """
     18L resin shirt button, in USD a piece
