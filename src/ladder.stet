@@ -67,7 +67,9 @@ spec fn has_right_collapse(terms: Terms, rung: Rung, last: Int) -> Bool {
     and terms.is_quote(needs)
     and every deal: Deal {
       if is_collapse(terms, quote, last, deal) {
-        first.quantity <= deal.quantity and is_as_bad(terms, worst, deal)
+        first.quantity <= deal.quantity
+          and is_as_bad(terms, worst, deal)
+          and terms.is_enough_for(needs.price, deal.quantity)
       }
     }
 }

@@ -99,6 +99,15 @@ pub spec fn Terms.is_quote(self, deal: Deal) -> Bool {
     }
 }
 
+// Whether this price, and any higher one, earns the minimum margin on this quantity.
+pub spec fn Terms.is_enough_for(self, price: Price, quantity: Int) -> Bool {
+  opaque
+
+  every deal: Deal {
+    if deal.quantity == quantity and deal.price >= price and @adds_up(deal) { @earns_enough(deal) }
+  }
+}
+
 fn Terms.cost(self, quantity: Count, shipment: Shipment) -> PositiveCost {
   goods = times(@piece_cost.units, quantity)
   packing = times(@carton_cost.units, shipment.cartons)
