@@ -26,7 +26,7 @@ Build it with `stet build -o tmp/quote-guard`.
 With no quantities, it uses the sheet's own ladder. `Margin` is at the worst rate, and `At 7.3` is
 at the best. The second table tries each price on the first piece of every later carton, up to the
 next rung, or for the top rung up to twice its cartons. It gives the first and the worst quantity
-that fall below the minimum, the price that the worst one needs, and how many there are.
+that fall below the minimum, the lowest price that earns it on all of them, and how many there are.
 
 ## A counteroffer
 
@@ -76,7 +76,7 @@ sign or exponent, both here and on the command line.
 
 The margin is `(revenue - commission - costs) / revenue`, where revenue is the rounded invoice total
 in CNY. All arithmetic is exact. An order with a figure that doesn't fit in 64 bits, such as a cost
-over 9 trillion CNY, is refused. A ladder tries about ten million cartons a second.
+over 9 trillion CNY, is refused. A ladder tries five to twenty million cartons a second.
 
 ## What's proved
 
@@ -97,9 +97,10 @@ These hold whenever the program gives an answer.
 **Ladders**
 - There's one rung for each different quantity that was asked for, smallest first, and no other.
 - No collapse at the first piece of a carton is missed, up to the next rung, or for the top rung up
-  to twice its cartons. The first, the worst and the count are right, and `Needs` is the price for
-  the worst one's quantity. The all-clear is given exactly when there are none. Nothing is promised
-  beyond that reach, or about a carton's later pieces.
+  to twice its cartons. The first and the count are right. The worst is the smallest one with the
+  lowest margin, as it's shown. The all-clear is given exactly when there are none.
+- `Needs` is the lowest printable price that earns the margin at every one of those collapses.
+- Nothing is promised beyond that reach, or about a carton's later pieces.
 
 **Counteroffers**
 - One is accepted exactly when it earns the minimum margin at the worst rate, which is exactly when

@@ -7,9 +7,8 @@ part proofs/ladder
 
 // The orders at a rung's price that fall short because their last piece opens another carton.
 // `first` is the smallest of them, and `worst` is the smallest one with the lowest margin.
-data Shortfalls { first: Deal, worst: Deal, count: Count }
-
-// A rung's shortfalls, along with `needs`, which is our quote for the worst one's quantity.
+// `needs` is the highest of our quotes for them, so its price earns the margin on them all. It may
+// not be the worst one's, since margins are compared as they're shown, and totals are rounded.
 pub data Collapse { first: Deal, worst: Deal, count: Count, needs: Deal }
 
 pub data Rung { quote: Deal, collapse: Collapse? }
@@ -63,8 +62,10 @@ spec fn has_right_collapse(terms: Terms, rung: Rung, last: Int) -> Bool {
   is_collapse(terms, quote, last, first)
     and is_collapse(terms, quote, last, worst)
     and count == collapse_count(terms, quote, last)
-    and needs.quantity == worst.quantity
     and terms.is_quote(needs)
+    and (any deal: Deal {
+      is_collapse(terms, quote, last, deal) and deal.quantity == needs.quantity
+    })
     and every deal: Deal {
       if is_collapse(terms, quote, last, deal) {
         first.quantity <= deal.quantity
@@ -105,21 +106,24 @@ fn shortfall_after(terms: Terms, price: Price, full_cartons: Count) -> Deal? {
 }
 
 // Tries the price on the first piece after each number of full cartons in `from..to`.
-fn find_shortfalls(terms: Terms, price: Price, from: Count, to: Count) -> Shortfalls? {
+fn find_collapse(terms: Terms, price: Price, from: Count, to: Count) -> Collapse? {
   claim if succeeds { sums_up(terms, result, price, from, to) }
 
-  var found: Shortfalls? = none
+  var found: Collapse? = none
   for full_cartons in from..to {
     // What has been found so far accounts for every carton that has been tried.
     invariant sums_up(terms, found, price, from, full_cartons)
 
     deal = shortfall_after(terms, price, full_cartons) else continue
     proof shortfall_opens_a_carton(terms, deal, price, full_cartons)
+    needs = terms.quote(deal.quantity)
+    proof pricing.quote_is_enough(terms, needs)
     if edit found is some(short) {
       short.count += 1
       if worst_margin(terms, deal) < worst_margin(terms, short.worst) { short.worst = deal }
+      if needs.price > short.needs.price { short.needs = needs }
     } else {
-      found = Shortfalls { first: deal, worst: deal, count: 1 }
+      found = Collapse { first: deal, worst: deal, count: 1, needs }
     }
   }
 
@@ -146,9 +150,7 @@ fn make_rung(terms: Terms, quote: Deal, last: Count) -> Rung {
     }
   }
 
-  Shortfalls { first, worst, count } = find_shortfalls(terms, quote.price, from, to)
-    else return Rung { quote, collapse: none }
-  Rung { quote, collapse: Collapse { first, worst, count, needs: terms.quote(worst.quantity) } }
+  Rung { quote, collapse: find_collapse(terms, quote.price, from, to) }
 }
 
 // The top rung has no next one to stop at, so it's tried on up to twice its cartons.

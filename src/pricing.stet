@@ -108,6 +108,33 @@ pub spec fn Terms.is_enough_for(self, price: Price, quantity: Int) -> Bool {
   }
 }
 
+// Raising a price never costs the margin, however the total is rounded.
+proof fn higher_price_is_enough(terms: Terms, deal: Deal, higher: Deal) {
+  require terms.adds_up(deal), terms.adds_up(higher), terms.earns_enough(deal)
+  require higher.quantity == deal.quantity, higher.price >= deal.price
+  claim terms.earns_enough(higher)
+
+  freight.shipment_is_unique(
+    deal.shipment, higher.shipment, deal.quantity, terms.carton, terms.tariff,
+  )
+  prove higher.cost == deal.cost
+  prove higher.price.units * deal.quantity >= deal.price.units * deal.quantity
+  prove higher.total >= deal.total
+}
+
+pub proof fn quote_is_enough(terms: Terms, quote: Deal) {
+  require terms.is_quote(quote)
+  claim terms.is_enough_for(quote.price, quote.quantity)
+
+  prove every deal: Deal {
+    if deal.quantity == quote.quantity and deal.price >= quote.price and terms.adds_up(deal) {
+      terms.earns_enough(deal)
+    }
+  } by {
+    higher_price_is_enough(terms, quote, deal)
+  }
+}
+
 fn Terms.cost(self, quantity: Count, shipment: Shipment) -> PositiveCost {
   goods = times(@piece_cost.units, quantity)
   packing = times(@carton_cost.units, shipment.cartons)

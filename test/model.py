@@ -132,11 +132,13 @@ class Sheet:
         margins = (self.margin(quantity, price, rate) for rate in self.rates)
         return all(margin is not None and margin >= self["min-margin"] for margin in margins)
 
-    def lowest(self, quantity):
+    def lowest(self, *quantities):
+        """Returns the lowest printable price that's enough for all of these quantities."""
         low, high = 0, 2**50
         while high - low > 1:
             middle = (low + high) // 2
-            low, high = (low, middle) if self.is_enough(quantity, middle * self.tick) else (middle, high)
+            is_enough = all(self.is_enough(quantity, middle * self.tick) for quantity in quantities)
+            low, high = (low, middle) if is_enough else (middle, high)
         return high * self.tick
 
     def percent(self, quantity, price, rate):
@@ -189,7 +191,8 @@ def check_ladder(sheet, asked):
                  if n > quantity and not sheet.is_enough(n, price)]
         if short:
             worst = min(short, key=lambda pair: pair[1])
-            collapses.append([price, quantity, *short[0], *worst, sheet.lowest(worst[0]), len(short)])
+            needs = sheet.lowest(*(n for n, _ in short))
+            collapses.append([price, quantity, *short[0], *worst, needs, len(short)])
             seen["worst is first" if worst == short[0] else "worst is later"] += 1
 
     code, output, rows = run("ladder", "sheet", *map(count_text, asked))
