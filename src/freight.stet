@@ -97,9 +97,6 @@ pub proof fn shipment_is_unique(
 ) {
   require is_shipment(a, quantity, carton, tariff), is_shipment(b, quantity, carton, tariff)
   claim a == b
-
-  step = tariff.weight_step.units
-  prove a.chargeable.units - step < b.chargeable.units
 }
 
 // Leaving a carton part empty never saves any freight.

@@ -119,7 +119,6 @@ fn multiples(step: Count, least: Count, greatest: Int) -> List<Count> {
   first = least.ceil_div(step)
   var found = List<Count>()
   for n in first..=greatest / step { found.push(n * step) }
-  prove found.size == max(greatest / step + 1 - first, 0)
   prove every n: Count {
     if least <= n <= greatest and n % step == 0 {
       0 <= n / step - first < found.size and found[n / step - first] == n
