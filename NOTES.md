@@ -40,7 +40,8 @@
   lone CR, a vertical tab or a form feed, is bad input. That goes for a comment too, where it could
   hide a freight band.
 - A figure, on a sheet or the command line, is digits with at most one point, as in `0.5`, `.5` or
-  `5.`. A sign or an exponent is bad input. Zeros past the last allowed decimal are ignored.
+  `5.`. A sign or an exponent is bad input. Zeros past the last allowed decimal are ignored. A whole
+  number, such as a quantity, can't have a point at all.
 - A sheet's numbers are never rounded. Costs take up to 6 decimals, weights and freight rates 3,
   lengths 1, percentages 2 and exchange rates 8. A piece has to cost more than 0.
 - Only quantities, `carton-pieces` and `cm3-per-kg` may have commas, and only between thousands.

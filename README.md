@@ -47,10 +47,11 @@ that fall below the minimum, the lowest price that earns it on all of them, and 
       40,000        2        22.5       945.00  2,078.00  0.0102  408.00  23.18%  27.23%
 
 It suggests the nearest acceptable quantity on each side, as a round number of pieces and again in
-whole cartons, from a tenth of the buyer's quantity to ten times it.
+whole cartons, from a tenth of the buyer's quantity to ten times it. Both are counted in three
+digits, so an order of 1,000 cartons or more is tried in steps of ten cartons or more.
 
 The exit code is 0 for a ladder or an accepted offer, 1 for a refused offer, 2 for bad input, and 3
-if the output couldn't be written.
+if the output couldn't be written, or 141 if that's because a pipe was closed.
 
 ## The cost sheet
 
@@ -100,7 +101,7 @@ These hold whenever the program gives an answer.
   to twice its cartons. The first and the count are right. The worst is the smallest one with the
   lowest margin, as it's shown. The all-clear is given exactly when there are none.
 - `Needs` is the lowest printable price that earns the margin at every one of those collapses.
-- Nothing is promised beyond that reach, or about a carton's later pieces.
+- Nothing is promised beyond that reach, or about a carton's later pieces or a smaller order.
 
 **Counteroffers**
 - One is accepted exactly when it earns the minimum margin at the worst rate, which is exactly when
@@ -113,14 +114,17 @@ These hold whenever the program gives an answer.
 - The quantities, prices, total and margins in a table's row spell the figures that were worked out
   for it. A margin is the true one, rounded down to 0.01%.
 
-It's also proved that an everyday quantity can always be priced: up to 100 million pieces, with
-cartons, costs and rates within the wide bounds of `everyday_orders_are_quoted` in src/pricing.stet.
-That's about one price, and not about the searches of a whole ladder or offer.
+It's also proved that an everyday quantity can always be priced: up to 100 million pieces, at least
+100 to a carton, in a currency that's worth at least 1 CNY. So it leaves out the yen and the dong.
+The other bounds are wide, and are on `everyday_orders_are_quoted` in src/pricing.stet. That's about
+one price, and not about the searches of a whole ladder or offer.
 
 ## What's only tested
 
 - That a well-written sheet or figure is accepted, that a ladder or an offer isn't refused as too
   large without need, and that the program doesn't crash.
+- That a sheet is refused if two freight bands start at the same weight, or if a line has a line
+  break inside it. The proofs take a line to end only at LF or CR LF.
 - How the settings' names are spelled, and the messages for bad input.
 - The outer layer of src/main.stet: splitting the command line, handing the file's text and the
   arguments to the proved code, writing the answer out, and exiting with its code.
