@@ -12,6 +12,22 @@
 - **How near is "nearby"?** We look from a tenth of the buyer's quantity to ten times it.
 - **How far should a rung's price be tried for collapses?** We stop before the next rung, and at
   twice the top rung's cartons. The all-clear says so, since a dearer band could lie beyond that.
+  With the buttons' 45 kg band at 99 CNY, `ladder 10000` is all clear, and its price earns 5.34% at
+  60,001. We could go on to the last band.
+- **Should the ladder warn of other shortfalls than a new carton's?** We don't. For zippers, `ladder
+  6000` is all clear, and the total's rounding leaves its price at 11.95% on 6,012, under the 12%
+  minimum. Smaller orders aren't tried either: the buttons' price for 20,000 loses money on 10,000.
+  We could print the range of quantities that each price holds for.
+- **Should a ladder have a limit on its cartons?** It has none, and tries each one. A list that's
+  typed with commas, as in `100,200,300,400,500`, is read as one quantity, and for buttons takes
+  about four minutes with no output. Refusing more than 100 million cartons would keep that to
+  seconds.
+- **Should a band's flat charge have a setting of its own?** It's an optional third figure, so a
+  slip like `freight-band = 1 000 27.5` is a valid band from 1 kg at 0 CNY a kg. That quotes 20,000
+  buttons at 0.0087 and not 0.0101, and only the freight column shows it.
+- **Should an offer be judged when only its suggestions are too large?** We refuse it as bad input,
+  since "no round quantity" might be false. It takes a total near a trillion, such as ten billion
+  buttons in dong. We could give the verdict, and say that the search was cut short.
 
 ## Rules that must always hold
 1. Every price that we quote earns the minimum margin, even at the worst exchange rate.
@@ -30,7 +46,8 @@
   total's rounding can leave a slightly larger order in the same carton short of the margin, and the
   ladder doesn't list those. `offer` judges any quantity exactly.
 - A price may rely on its total being rounded up, since the rounded total is what the buyer pays.
-- Only the pieces ordered count toward the cost of goods, but a part-filled carton costs a whole box.
+- Only the pieces ordered count toward the cost of goods, but a part-filled carton costs a whole
+  box.
 - A round quantity is a multiple of the step that counts the buyer's quantity in three digits, such
   as 100 for 52,345 pieces. From 1,000 cartons up, whole cartons are counted in the same way.
 - A counteroffer with more decimals than `price-decimals` is bad input, and is never rounded.
