@@ -1,4 +1,4 @@
-import extra/ucd/breaks
+import unicode
 
 const buttons_file: [u8] = embed "../examples/buttons.quote"
 
@@ -132,10 +132,9 @@ test "a comment can't swallow a band that an editor shows on the next line" {
     == "1: this line has a line break in it that isn't LF or CR LF"
 }
 
-// Whether Unicode's own tables say that a new line has to start after this character.
+// Unicode's line breaks are all of its white space but the tab and the spaces.
 fn ends_a_line(c: Char) -> Bool {
-  text = "{c}b"
-  breaks.line_segments(text).any(part => part.break_kind == :mandatory and part.text.is_empty())
+  c.is_space() and c != '\t' and unicode.category(c) != :space_separator
 }
 
 // A band on a line of its own has to be read or refused, and any other is just part of the text.
