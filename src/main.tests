@@ -156,6 +156,18 @@ test "bad input prints no prices, and exits with 2" with scenarios {
   })
 }
 
+const band_forms = "freight-band must be a first kg and CNY a kg, with up to 3 decimals, "
+  + `and then any flat charge, as in "freight-band = 71 22" or "freight-band = 0 30 flat 90"`
+
+test "a band in neither form is bad input for both commands" with scenarios {
+  band = each("1 000 27.5", "10 30 90", "10 30 flat", "10 30 flat 90 5")
+  command = each("ladder slip 20000", "offer slip 20000 0.0087")
+  with_tool(() => {
+    write_file("slip", buttons() + "freight-band = {band}\n")
+    expect run_command(command) == bad_input("slip:32: {band_forms}")
+  })
+}
+
 test "a reader that goes away ends the tool with 141" with scenarios {
   with_tool(() => {
     process = start_command("ladder buttons")
