@@ -1,6 +1,7 @@
 import unicode
 
 const buttons_file: [u8] = embed "../examples/buttons.quote"
+const zippers_file: [u8] = embed "../examples/zippers.quote"
 
 fn buttons() -> Text { buttons_file.utf8_lossy() }
 
@@ -107,6 +108,21 @@ test "no figure takes an exponent or a sign" {
   )
 
   expect complaint(with_line(line)).contains(": {line.cut('=').0}must be ")
+}
+
+test "a stray space anywhere in a sheet is refused, or lowers no price" {
+  text = each(buttons(), zippers_file.utf8_lossy(), with_line("exchange-rates = 6.95"))
+  meant = parse(text)
+  var underpriced = List<Text>()
+  for at in 0..text.size {
+    slip = "{text[..at]} {text[at..]}"
+    typed = parse(slip) catch Mistake { .. } { continue }
+    if meant.ladder.any(count => typed.terms.quote(count).price < meant.terms.quote(count).price) {
+      underpriced.push(slip.lines()[text[..at].count("\n")])
+    }
+  }
+
+  expect underpriced == []
 }
 
 test "no setting can be left out" {

@@ -30,10 +30,14 @@ spec fn spells_band(value: [u8], band: Band) -> Bool {
   opaque
 
   words = value.word_list()
-  2 <= words.size <= 3
+  words.size >= 2
     and spells(words[0], band.from.units, 3)
     and spells(words[1], band.per_kg.units, 3)
-    and if words.size == 3 { spells(words[2], band.flat.units, 6) } else { band.flat == 0 }
+    and if words.size == 2 {
+      band.flat == 0
+    } else {
+      words.size == 4 and words[2] == "flat".bytes and spells(words[3], band.flat.units, 6)
+    }
 }
 
 // The type Rates says that the worst is the lower of the two.
