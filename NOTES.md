@@ -22,9 +22,6 @@
   typed with commas, as in `100,200,300,400,500`, is read as one quantity, and for buttons takes
   about four minutes with no output. Refusing more than 100 million cartons would keep that to
   seconds.
-- **Should a band's flat charge have a setting of its own?** It's an optional third figure, so a
-  slip like `freight-band = 1 000 27.5` is a valid band from 1 kg at 0 CNY a kg. That quotes 20,000
-  buttons at 0.0087 and not 0.0101, and only the freight column shows it.
 - **Should an offer be judged when only its suggestions are too large?** We refuse it as bad input,
   since "no round quantity" might be false. It takes a total near a trillion, such as ten billion
   buttons in dong. We could give the verdict, and say that the search was cut short.
@@ -40,6 +37,8 @@
 8. A ladder has a rung for each quantity asked for, and misses no collapse at the first piece of a
    carton, as far as it tries each price. The price under `Needs` earns the margin at all of them.
 9. A sheet or a figure is read exactly as it's written, or else refused.
+10. A band has a flat charge only where its line says `flat`, and it's exactly the figure written
+    there.
 
 ## Other rules that a user would notice
 - A price is only promised for its exact quantity. Besides the collapses at a new carton, the
@@ -61,6 +60,8 @@
   number, such as a quantity, can't have a point at all.
 - A sheet's numbers are never rounded. Costs take up to 6 decimals, weights and freight rates 3,
   lengths 1, percentages 2 and exchange rates 8. A piece has to cost more than 0.
+- A band's `flat` is in lower case, with white space on both sides, and `flat 0` is allowed. The
+  message for a band in neither form gives the line's number, and shows both forms.
 - Only quantities, `carton-pieces` and `cm3-per-kg` may have commas, and only between thousands.
 - The two exchange rates may be in either order, and one alone is a fixed rate.
 - A ladder's quantities are sorted, and repeats are dropped.

@@ -67,13 +67,16 @@ sign or exponent, both here and on the command line.
 | `carton-pieces`, `carton-kg`, `carton-cm` | A full carton's pieces, gross weight, and three sides |
 | `cm3-per-kg` | The volumetric divisor, such as 6000 by air, 5000 by courier or 1000 by sea |
 | `weight-step-kg` | The greater of gross and volumetric weight is rounded up to a multiple of this |
-| `freight-band` | A band's first kg, its CNY a kg on the whole shipment, and any flat charge. Repeat it for each band, with one from 0 |
+| `freight-band` | A band's first kg and its CNY a kg on the whole shipment, as in `71 22`. Any flat charge follows the word `flat`, as in `0 30 flat 90`. Repeat it for each band, with one from 0 |
 | `freight-minimum` | The least that a shipment costs, in CNY |
 | `commission`, `min-margin` | Shares of the invoice total, such as `3%` |
 | `exchange-rates` | The lowest and highest CNY for one unit of the buyer's currency |
 | `price-decimals`, `total-decimals` | How many decimals the invoice prints, from 0 to 6 |
 | `total-rounding` | `half-up`, `half-even`, `up` or `down` |
 | `ladder` | The quantities to quote |
+
+A band has just those two forms. Three bare figures are refused, since they may be a slip such as
+`1 000 27.5`, so add the word `flat` to an older sheet that has a flat charge.
 
 The margin is `(revenue - commission - costs) / revenue`, where revenue is the rounded invoice total
 in CNY. All arithmetic is exact. An order with a figure that doesn't fit in 64 bits, such as a cost
@@ -86,6 +89,8 @@ These hold whenever the program gives an answer.
 **Reading**
 - A sheet's terms are exactly what its lines say. Each figure goes to its own setting, digit for
   digit. No line is ignored but blanks and comments, and no setting or freight band is made up.
+- A band has a flat charge only where its line says `flat`, and it's exactly the figure written
+  there. A sheet with a band in any other form than the two above is refused.
 - A quantity or a price on the command line is read as the number that its digits spell.
 
 **Prices.** We quote a price on each rung, under `Needs`, and as an offer's lowest price.

@@ -12,7 +12,7 @@ carton-cm = 56 44 42
 # Courier. These cartons are bulky, so they're charged by volume. The first band has a flat charge.
 cm3-per-kg = 5000
 weight-step-kg = 1
-freight-band = 0 30 90
+freight-band = 0 30 flat 90
 freight-band = 71 22
 freight-band = 301 18.5
 freight-minimum = 0

@@ -2,6 +2,7 @@
 import server/scenarios { CommandResult, run_command, start_command, write_file }
 
 const buttons_file: [u8] = embed "../examples/buttons.quote"
+const zippers_file: [u8] = embed "../examples/zippers.quote"
 
 fn buttons() -> Text { buttons_file.utf8_lossy() }
 
@@ -153,6 +154,29 @@ test "bad input prints no prices, and exits with 2" with scenarios {
       == bad_input(`a quantity must be a whole number above 0, not "0"`)
     expect run_command("ladder buttons 10 9223372036854775807")
       == bad_input("this order's figures are too large to work out exactly")
+  })
+}
+
+test "a flat charge is paid in its own band, and no other" with scenarios {
+  expected = """
+    #3 nylon zipper, 18 cm, in EUR a piece
+    The minimum margin is 12.00% at the worst rate, 7.55 CNY to the EUR.
+
+    Quantity  Cartons  Charged kg  Freight CNY  Cost CNY  Price  Total  Margin  At 8.1
+       5,000        1          21       720.00  2,108.00  0.068    340  12.88%  18.45%
+      20,000        4          83     1,826.00  6,028.00  0.049    980  13.52%  19.06%
+
+    Each price is for its exact quantity.
+    If the buyer keeps a price and orders more, the margin collapses as another carton opens:
+
+    Price  Quoted for  First at   Margin  Worst at   Margin  Needs  Collapses
+    0.068       5,000     5,001  -11.99%     5,001  -11.99%  0.088          2
+    0.049      20,000    20,001    7.17%    20,001    7.17%  0.052          3
+
+    """
+  with_tool(() => {
+    write_file("zippers", zippers_file)
+    expect run_command("ladder zippers 5000 20000") == CommandResult { stdout: expected }
   })
 }
 

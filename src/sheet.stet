@@ -12,6 +12,9 @@ pub data Sheet { item: Text, currency: Text, terms: Terms, ladder: List<Count> }
 // `line` is none if the mistake is in the sheet as a whole.
 pub data Mistake { line: Int?, message: Text }
 
+const band_forms = "a first kg and CNY a kg, with up to 3 decimals, and then any flat charge, "
+  + `as in "freight-band = 71 22" or "freight-band = 0 30 flat 90"`
+
 table Setting     | expected: Str {
   item            | "the name of the goods"
   currency        | "the buyer's currency, such as USD"
@@ -23,7 +26,7 @@ table Setting     | expected: Str {
   carton_cm       | "three lengths above 0, with up to 1 decimal, as in 40 30 25.5"
   cm3_per_kg      | "a whole number above 0, such as 6000"
   weight_step_kg  | "a weight above 0, with up to 3 decimals"
-  freight_band    | "a first kg and CNY a kg, with up to 3 decimals, and then any flat charge"
+  freight_band    | band_forms
   freight_minimum | "an amount of CNY from 0 up, with up to 6 decimals"
   commission      | "from 0% to 99.99%, with its % sign"
   min_margin      | "from 0% to 99.99%, with its % sign"
@@ -297,12 +300,13 @@ fn parse_rates(text: Str) -> Rates? {
   }
 }
 
+// The word is required, so that a slip like 1 000 27.5 isn't read as a band with a flat charge.
 fn parse_band(text: Str) -> Band? {
   claim if result is some(band) { spells_band(text.bytes, band) }
 
   (from, per_kg, flat) = match text.words().list() {
     [from, per_kg] => (from, per_kg, "0")
-    [from, per_kg, flat] => (from, per_kg, flat)
+    [from, per_kg, "flat", flat] => (from, per_kg, flat)
     else => return none
   }
 

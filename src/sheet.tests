@@ -48,7 +48,8 @@ expect parse("\u{feff}" + buttons().replace("\n", "\r\n")) == parse(buttons())
 expect parse(with_line("exchange-rates = 7.30 6.90")) == parse(buttons())
 expect parse(with_line("exchange-rates = 7")).terms.rates == Rates { worst: 7, best: 7 }
 expect parse(with_line("item = #5 尼龙拉链")).item == "#5 尼龙拉链"
-expect parse(with_line("freight-band = 0 42 15.5")).terms.tariff.bands[0].flat == 15.5
+expect parse(with_line("freight-band = 0 42 flat 15.5")).terms.tariff.bands[0].flat == 15.5
+expect parse(with_line("freight-band = 0 42\tflat  0")) == parse(buttons())
 
 test "a value that's out of range, or would have to be rounded, is refused" {
   line = each(
@@ -69,7 +70,19 @@ test "a value that's out of range, or would have to be rounded, is refused" {
     "weight-step-kg = 0",
     "freight-band = 0",
     "freight-band = 0 -1",
+    "freight-band = 0 1 2",
     "freight-band = 0 1 2 3",
+    "freight-band = 0 1 flat",
+    "freight-band = 0 flat 2",
+    "freight-band = 0 1 2 flat",
+    "freight-band = 0 1 2 flat 3",
+    "freight-band = 0 1 Flat 2",
+    "freight-band = 0 1 flat2",
+    "freight-band = 0 1flat 2",
+    "freight-band = 0 1 flat 2 3",
+    "freight-band = 0 1 flat 2 flat 3",
+    "freight-band = 0 1 flat -2",
+    "freight-band = 0 1 flat 0.0000001",
     "commission = 0.03",
     "commission = -1%",
     "min-margin = 100%",
@@ -97,7 +110,7 @@ test "no figure takes an exponent or a sign" {
     "weight-step-kg = {figure}",
     "freight-band = {figure} 42",
     "freight-band = 0 {figure}",
-    "freight-band = 0 42 {figure}",
+    "freight-band = 0 42 flat {figure}",
     "freight-minimum = {figure}",
     "commission = {figure}%",
     "min-margin = {figure}%",

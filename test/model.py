@@ -56,6 +56,10 @@ def count_text(count):
     return rng.choice([f"{count}", f"{count:,}"])
 
 
+def band_text(start, per_kg, flat):
+    return f"{start} {per_kg} flat {flat}" if flat else f"{start} {per_kg}"
+
+
 def any_figures():
     """Returns settings and bands in which every digit is random, so that a misread one shows."""
     commission, min_margin = "100", "0"
@@ -103,7 +107,7 @@ class Sheet:
         self.tick = F(1, 10**self.places)
         self.ladder = [some_quantity(self) for _ in range(3)]
         write_sheet([*settings.items(), ("ladder", " ".join(map(count_text, self.ladder))),
-                     *(("freight-band", " ".join(band)) for band in bands)])
+                     *(("freight-band", band_text(*band)) for band in bands)])
 
     def __getitem__(self, name):
         value = self.settings[name].replace(",", "")
