@@ -192,6 +192,20 @@ test "a band in neither form is bad input for both commands" with scenarios {
   })
 }
 
+fn too_many_cartons(quantity: Str) -> CommandResult {
+  bad_input(
+    "{quantity} pieces is too large for a ladder, which takes up to 1,000,000 cartons. "
+      + "Put spaces between quantities."
+  )
+}
+
+test "a ladder is refused for a quantity of over a million cartons" with scenarios {
+  quantity = each("20,000,000,001", "100,200,300,400,500")
+  with_tool(() => {
+    expect run_command("ladder buttons {quantity}") == too_many_cartons(quantity)
+  })
+}
+
 test "a reader that goes away ends the tool with 141" with scenarios {
   with_tool(() => {
     process = start_command("ladder buttons")
