@@ -83,6 +83,8 @@ fn worst_margin(terms: Terms, deal: Deal) -> Percent {
 
 // Tries the price on the first piece after this many full cartons.
 fn shortfall_after(terms: Terms, price: Price, full_cartons: Count) -> Deal? {
+  // Cartons are tried one by one while the buyer waits, so no search may go further than this.
+  proved require full_cartons < 2_000_000
   claim if succeeds {
     (result is not none) == collapses_after(terms, price, full_cartons)
   }
@@ -107,6 +109,7 @@ fn shortfall_after(terms: Terms, price: Price, full_cartons: Count) -> Deal? {
 
 // Tries the price on the first piece after each number of full cartons in `from..to`.
 fn find_collapse(terms: Terms, price: Price, from: Count, to: Count) -> Collapse? {
+  proved require to <= 2_000_000
   claim if succeeds { sums_up(terms, result, price, from, to) }
 
   var found: Collapse? = none
@@ -131,7 +134,7 @@ fn find_collapse(terms: Terms, price: Price, from: Count, to: Count) -> Collapse
 }
 
 fn make_rung(terms: Terms, quote: Deal, last: Count) -> Rung {
-  proved require terms.adds_up(quote)
+  proved require terms.adds_up(quote), last <= 2_000_000 * terms.carton.pieces
   claim if succeeds {
     result.quote == quote and has_right_collapse(terms, result, last)
   }
