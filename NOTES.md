@@ -18,10 +18,6 @@
   6000` is all clear, and the total's rounding leaves its price at 11.95% on 6,012, under the 12%
   minimum. Smaller orders aren't tried either: the buttons' price for 20,000 loses money on 10,000.
   We could print the range of quantities that each price holds for.
-- **Should a ladder have a limit on its cartons?** It has none, and tries each one. A list that's
-  typed with commas, as in `100,200,300,400,500`, is read as one quantity, and for buttons takes
-  about four minutes with no output. Refusing more than 100 million cartons would keep that to
-  seconds.
 - **Should an offer be judged when only its suggestions are too large?** We refuse it as bad input,
   since "no round quantity" might be false. It takes a total near a trillion, such as ten billion
   buttons in dong. We could give the verdict, and say that the search was cut short.
@@ -39,6 +35,8 @@
 9. A sheet or a figure is read exactly as it's written, or else refused.
 10. A band has a flat charge only where its line says `flat`, and it's exactly the figure written
     there.
+11. A ladder is refused for its cartons exactly when one of the quantities that it's to price needs
+    more than 1,000,000.
 
 ## Other rules that a user would notice
 - A price is only promised for its exact quantity. Besides the collapses at a new carton, the
@@ -65,4 +63,7 @@
 - Only quantities, `carton-pieces` and `cm3-per-kg` may have commas, and only between thousands.
 - The two exchange rates may be in either order, and one alone is a fixed rate.
 - A ladder's quantities are sorted, and repeats are dropped.
+- A ladder with too many cartons is refused before anything is priced, and the message names its
+  largest quantity. A figure that doesn't fit in 64 bits, over about 9.2 quintillion, isn't read as
+  a quantity at all, so it's refused with the message for a badly written one.
 - A ladder or an offer is also refused as too large if one of the larger orders that it tries is.

@@ -28,6 +28,11 @@ at the best. The second table tries each price on the first piece of every later
 next rung, or for the top rung up to twice its cartons. It gives the first and the worst quantity
 that fall below the minimum, the lowest price that earns it on all of them, and how many there are.
 
+Put spaces between quantities. Commas only go between thousands, so `100,200,300` is one quantity.
+Each may need up to 1,000,000 cartons, a part-filled one included, and if any needs more, the whole
+ladder is bad input. The sheet's own ladder has the same limit when it's the one being priced. An
+offer has no such limit.
+
 ## A counteroffer
 
     $ tmp/quote-guard offer examples/buttons.quote 25000 0.0102
@@ -101,6 +106,9 @@ These hold whenever the program gives an answer.
   first weight step that covers their weight and their volume, in the band for that weight.
 
 **Ladders**
+- Once its quantities are read, a ladder is refused for its cartons exactly when one that it's to
+  price needs more than 1,000,000. Nothing is priced first, and the refusal is for the largest.
+- No price is tried on more than 2,000,000 cartons.
 - There's one rung for each different quantity that was asked for, smallest first, and no other.
 - No collapse at the first piece of a carton is missed, up to the next rung, or for the top rung up
   to twice its cartons. The first and the count are right. The worst is the smallest one with the
@@ -127,7 +135,8 @@ one price, and not about the searches of a whole ladder or offer.
 ## What's only tested
 
 - That a well-written sheet or figure is accepted, that a ladder or an offer isn't refused as too
-  large without need, and that the program doesn't crash.
+  large for 64 bits without need, and that the program doesn't crash.
+- That the limit on a ladder's cartons doesn't stop an offer, or stop a sheet from being read.
 - That a sheet is refused if two freight bands start at the same weight, or if a line has a line
   break inside it. The proofs take a line to end only at LF or CR LF.
 - How the settings' names are spelled, and the messages for bad input.

@@ -13,6 +13,15 @@ pub data Collapse { first: Deal, worst: Deal, count: Count, needs: Deal }
 
 pub data Rung { quote: Deal, collapse: Collapse? }
 
+pub const max_cartons = 1_000_000  // The most that one of a ladder's quantities may need.
+
+pub data TooManyCartons { largest: Count }
+
+// Whether any of the quantities is more than a million cartons can hold.
+spec fn is_over_limit(terms: Terms, quantities: [Count]) -> Bool {
+  any quantity in quantities { quantity > 1_000_000 * terms.carton.pieces }
+}
+
 spec fn falls_short(terms: Terms, deal: Deal, price: Price) -> Bool {
   opaque
 
@@ -158,7 +167,19 @@ fn make_rung(terms: Terms, quote: Deal, last: Count) -> Rung {
 
 // The top rung has no next one to stop at, so it's tried on up to twice its cartons.
 fn top_reach(terms: Terms, quote: Deal) -> Count {
+  claim if succeeds and terms.adds_up(quote) and quote.quantity <= 1_000_000 * terms.carton.pieces {
+    result <= 2_000_000 * terms.carton.pieces
+  }
+
   times(times(quote.shipment.cartons, 2), terms.carton.pieces)
+}
+
+fn check_cartons(terms: Terms, quantities: [Count]) {
+  claim fails == is_over_limit(terms, quantities)
+
+  if quantities.max() is some(largest) and largest.ceil_div(terms.carton.pieces) > max_cartons {
+    fail TooManyCartons { largest }
+  }
 }
 
 // Returns a quote for each different quantity, smallest first.
@@ -192,6 +213,12 @@ fn quote_each(terms: Terms, quantities: [Count]) -> List<Deal> {
 // Returns a rung for each different quantity, smallest first. Buyers read a ladder's price as good
 // until the next rung, so that's how far each one is tried.
 pub fn build(terms: Terms, quantities: [Count]) -> List<Rung> {
+  claim (fails TooManyCartons) == is_over_limit(terms, quantities)
+  claim if fails TooManyCartons { largest } {
+    quantities.has(largest) and every quantity in quantities { quantity <= largest }
+  }
+
+  claim before Terms.quote(_, _) { not is_over_limit(terms, quantities) }
   claim if succeeds {
     every rung in result {
       quantities.has(rung.quote.quantity) and terms.is_quote(rung.quote)
@@ -217,6 +244,8 @@ pub fn build(terms: Terms, quantities: [Count]) -> List<Rung> {
   claim if succeeds and result.last() is some(top) {
     has_right_collapse(terms, top, 2 * top.quote.shipment.cartons * terms.carton.pieces)
   }
+
+  check_cartons(terms, quantities)
 
   // Quoting comes first, so that an order that's too large is refused before a long search.
   quotes = quote_each(terms, quantities)

@@ -25,6 +25,19 @@ test "the top rung is tried on up to twice its cartons" {
   expect lowest_collapse(no_order_cost, [3000]) == (3001, 3001, 3)
 }
 
+test "a rung at the limit is still tried on up to twice its cartons" {
+  // Only the two millionth carton reaches the dearer band.
+  bands = [Band { from: 0, per_kg: 10 }, Band { from: 20_000_000, per_kg: 30 }]
+  dearer = Terms { ..plain, tariff: Tariff { ..plain.tariff, bands } }
+  expect lowest_collapse(dearer, [1_000_000_000]) == (1_999_999_001, 1_999_999_001, 1)
+}
+
+test "too many cartons are refused before a smaller rung is found too large" {
+  dear = Terms { ..plain, piece_cost: 9_000_000_000_000 }
+  expect build(dear, [10]) fails numbers.TooLarge {}
+  expect build(dear, [10, 1_000_000_001]) fails TooManyCartons { largest: 1_000_000_001 }
+}
+
 test "a dearer band makes a later carton the worst" {
   bands = [Band { from: 0, per_kg: 10 }, Band { from: 50, per_kg: 30 }]
   dearer = Terms { ..plain, tariff: Tariff { ..plain.tariff, bands } }

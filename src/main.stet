@@ -4,7 +4,7 @@ import io
 import system
 import ./figures
 import ./invoice { Money, Price }
-import ./ladder
+import ./ladder { TooManyCartons }
 import ./numbers { Count, TooLarge }
 import ./offer { Unprintable }
 import ./report
@@ -66,6 +66,8 @@ fn run_ladder(costs: Sheet, asked: [Text]) -> Answer {
     any ladder.build(_, _) returned rungs { report.ladder(costs, rungs) returned result.text }
   }
 
+  claim (fails TooManyCartons) == (ladder.build failed TooManyCartons { .. })
+
   quantities = if asked.is_empty() { copy costs.ladder } else { asked.map(read_quantity) }
   Answer { text: report.ladder(costs, ladder.build(costs.terms, quantities)) }
 }
@@ -111,6 +113,9 @@ fn main() -> u8 {
     return complain(exit_bad_input, match e {
       BadInput(bad) => bad.message
       io.Error(unreadable) => "{unreadable}"
+      TooManyCartons(refusal) =>
+        "{refusal.largest.with_commas()} pieces is too large for a ladder, which takes up to "
+          + "{ladder.max_cartons.with_commas()} cartons. Put spaces between quantities."
       TooLarge(_) => "this order's figures are too large to work out exactly"
     })
   }

@@ -152,7 +152,8 @@ test "bad input prints no prices, and exits with 2" with scenarios {
     expect run_command("ladder x") == bad_input(`"x": no such file or folder`)
     expect run_command("ladder buttons 10 0")
       == bad_input(`a quantity must be a whole number above 0, not "0"`)
-    expect run_command("ladder buttons 10 9223372036854775807")
+    write_file("huge", buttons().replace("pieces = 20,000", "pieces = 9223372036854775807"))
+    expect run_command("ladder huge 10 9223372036854775807")
       == bad_input("this order's figures are too large to work out exactly")
   })
 }
@@ -200,9 +201,55 @@ fn too_many_cartons(quantity: Str) -> CommandResult {
 }
 
 test "a ladder is refused for a quantity of over a million cartons" with scenarios {
-  quantity = each("20,000,000,001", "100,200,300,400,500")
+  quantity = each("20,000,000,001", "100,200,300,400,500", "9,223,372,036,854,775,807")
   with_tool(() => {
     expect run_command("ladder buttons {quantity}") == too_many_cartons(quantity)
+  })
+}
+
+test "the refusal names the largest quantity, wherever it's typed" with scenarios {
+  with_tool(() => {
+    expect run_command("ladder buttons 30000000000 50000000000 40000000000 10")
+      == too_many_cartons("50,000,000,000")
+  })
+}
+
+test "commas between thousands still make one quantity" with scenarios {
+  with_tool(() => {
+    result = run_command("ladder buttons 100,200,300")
+    expect result.exit_code == 0 and result == run_command("ladder buttons 100200300")
+  })
+}
+
+test "the limit is on the sheet's ladder only when that's priced, and never on an offer"
+    with scenarios {
+  at_the_limit = """
+    18L resin shirt button, in USD a piece
+    The minimum margin is 15.00% at the worst rate, 6.9 CNY to the USD.
+
+          Quantity    Cartons  Charged kg     Freight CNY        Cost CNY   Price           Total  Margin  At 7.3
+    20,000,000,000  1,000,000  11,200,000  308,000,000.00  784,500,180.00  0.0070  140,000,000.00  15.78%  20.23%
+
+    Each price is for its exact quantity.
+    Each was tried up to the next rung, and the top one up to twice its cartons.
+    Opening another carton doesn't collapse the margin at any of them.
+
+    """
+  accepted = """
+    18L resin shirt button, in USD a piece
+    The minimum margin is 15.00% at the worst rate, 6.9 CNY to the USD.
+
+    ACCEPT 20,000,000,001 at 0.0070. The lowest price for that quantity is 0.0070.
+
+          Quantity    Cartons    Charged kg     Freight CNY        Cost CNY   Price           Total  Margin  At 7.3
+    20,000,000,001  1,000,001  11,200,011.5  308,000,316.25  784,500,502.78  0.0070  140,000,000.01  15.78%  20.23%
+
+    """
+  with_tool(() => {
+    write_file("long", buttons().cut_text("ladder =").0 + "ladder = 20,000,000,001 20,000")
+    expect run_command("ladder long") == too_many_cartons("20,000,000,001")
+    expect run_command("ladder long 20,000,000,000") == CommandResult { stdout: at_the_limit }
+    expect run_command("offer long 20,000,000,001 0.0070") == CommandResult { stdout: accepted }
   })
 }
 

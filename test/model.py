@@ -207,6 +207,16 @@ def check_ladder(sheet, asked):
         seen["all clear"] += 1
 
 
+def check_limit(sheet):
+    over = [1_000_000 * sheet.pieces + some_quantity(sheet) for _ in range(rng.randint(1, 2))]
+    asked = [*over, some_quantity(sheet)]
+    rng.shuffle(asked)
+    code, output, _ = run("ladder", "sheet", *map(count_text, asked))
+    expected = (f"quote-guard: {max(over):,} pieces is too large for a ladder, which takes up to "
+                "1,000,000 cartons. Put spaces between quantities.\n")
+    expect((code, output) == (2, expected), output, expected)
+
+
 def nearest(sheet, quantity, price):
     found = set()
     for unit in (1, sheet.pieces):
@@ -242,6 +252,7 @@ for draw in (round_figures, any_figures):
         sheet = Sheet(*draw())
         check_ladder(sheet, [])
         check_ladder(sheet, [some_quantity(sheet) for _ in range(4)])
+        check_limit(sheet)
         check_offer(sheet)
 
     assert len(seen) == 6, f"the sheets from {draw.__name__} missed a kind of case: {seen}"

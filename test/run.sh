@@ -51,8 +51,14 @@ expect_text out ACCEPT
 expect_exit 1 "$PROGRAM" offer sheet 1001 0.05
 expect_text out '1,400'
 
-# A ladder tries each carton, and here there are ten million.
-expect_exit 0 "$PROGRAM" ladder sheet 10,000,000,000
+# A ladder tries each carton, and takes up to a million.
+expect_exit 0 "$PROGRAM" ladder sheet 1000 1,000,000,000
+expect_text out '0.0133  13,300,000.00'
+
+expect_exit 2 "$PROGRAM" ladder sheet 10,000,000,000
+expect_text err '10,000,000,000 pieces is too large for a ladder'
+
+expect_exit 0 "$PROGRAM" offer sheet 10,000,000,000 0.0133
 expect_text out '0.0133  133,000,000.00'
 
 # An offer's search is short whatever the quantity, even when it finds nothing.
