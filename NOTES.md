@@ -1,26 +1,7 @@
 # Notes
 
 ## Open questions about the spec
-- **What is the margin a share of?** We take it as a share of the invoice total, after commission
-  and all costs, and not as a markup on cost. That's the reading that gives the higher price.
-- **What is commission paid on?** We take the whole invoice total, freight included. It isn't
-  rounded, so an agent who rounds up takes up to one more cent than the margin allows for.
-- **Which currency are costs in?** We take them all in CNY, freight too, so the worst exchange rate
-  is the lowest one. Export tax rebates aren't modeled.
-- **May a shipment be declared heavier to reach a cheaper band?** Some forwarders allow that. We
-  assume not, so freight is never underestimated.
-- **How near is "nearby"?** We look from a tenth of the buyer's quantity to ten times it.
-- **How far should a rung's price be tried for collapses?** We stop before the next rung, and at
-  twice the top rung's cartons. The all-clear says so, since a dearer band could lie beyond that.
-  With the buttons' 45 kg band at 99 CNY, `ladder 10000` is all clear, and its price earns 5.34% at
-  60,001. We could go on to the last band.
-- **Should the ladder warn of other shortfalls than a new carton's?** We don't. For zippers, `ladder
-  6000` is all clear, and the total's rounding leaves its price at 11.95% on 6,012, under the 12%
-  minimum. Smaller orders aren't tried either: the buttons' price for 20,000 loses money on 10,000.
-  We could print the range of quantities that each price holds for.
-- **Should an offer be judged when only its suggestions are too large?** We refuse it as bad input,
-  since "no round quantity" might be false. It takes a total near a trillion, such as ten billion
-  buttons in dong. We could give the verdict, and say that the search was cut short.
+None.
 
 ## Rules that must always hold
 1. Every price that we quote earns the minimum margin, even at the worst exchange rate.
@@ -39,6 +20,10 @@
     more than 1,000,000.
 
 ## Other rules that a user would notice
+- Commission is paid on the whole invoice total, freight included, and isn't rounded.
+- All costs are in CNY, freight too, so the worst exchange rate is the lowest one. Export tax
+  rebates aren't modeled.
+- A shipment is never declared heavier than it is to reach a cheaper band.
 - A price is only promised for its exact quantity. Besides the collapses at a new carton, the
   total's rounding can leave a slightly larger order in the same carton short of the margin, and the
   ladder doesn't list those. `offer` judges any quantity exactly.
@@ -67,3 +52,4 @@
   largest quantity. A figure that doesn't fit in 64 bits, over about 9.2 quintillion, isn't read as
   a quantity at all, so it's refused with the message for a badly written one.
 - A ladder or an offer is also refused as too large if one of the larger orders that it tries is.
+  So an offer whose suggestions are too large to work out is bad input, and gets no verdict.
