@@ -1,11 +1,15 @@
 # Notes
 
 ## Open questions about the spec
-None.
+- Should a list be printed if `offer` can't work out one of the orders that it covers? In dong, one
+  button costs about 3 million, and a list from 1 to 4,000,000 lets the buyer keep that price to the
+  end, where the total doesn't fit in 64 bits. The ticket says that `offer` accepts every listed
+  price, so for now such a list is refused as too large.
 
 ## Rules that must always hold
 1. Every price that we quote earns the minimum margin, even at the worst exchange rate.
-2. We never quote more than we need to: no lower printable price earns that margin.
+2. We never quote more than we need to: no lower printable price earns that margin. For a price
+   list, that's rule 13.
 3. The total is the printed price times the quantity, rounded the way that we agreed.
 4. A part-filled carton pays the freight of a whole one, and weight is never rounded down.
 5. A counteroffer is accepted exactly when it earns the minimum margin.
@@ -18,15 +22,22 @@ None.
     there.
 11. A ladder is refused for its cartons exactly when one of the quantities that it's to price needs
     more than 1,000,000.
+12. Every listed price earns the list's margin at the worst rate, and so is accepted by `offer`, on
+    every quantity that its column covers, from its row's `From` to the end of the list.
+13. No lower printable price earns the list's margin on all of those quantities.
+14. Every quantity from the smallest asked for to the end of a list is in exactly one row.
+15. A list shows no cost, freight charge, commission, margin or exchange rate.
+16. A list is refused for its length, before anything is priced, exactly when it would end past
+    100,000,000 pieces or 2,000,000 cartons.
 
 ## Other rules that a user would notice
 - Commission is paid on the whole invoice total, freight included, and isn't rounded.
 - All costs are in CNY, freight too, so the worst exchange rate is the lowest one. Export tax
   rebates aren't modeled.
 - A shipment is never declared heavier than it is to reach a cheaper band.
-- A price is only promised for its exact quantity. Besides the collapses at a new carton, the
-  total's rounding can leave a slightly larger order in the same carton short of the margin, and the
-  ladder doesn't list those. `offer` judges any quantity exactly.
+- A ladder's price is only promised for its exact quantity. Besides the collapses at a new carton,
+  the total's rounding can leave a slightly larger order in the same carton short of the margin, and
+  the ladder doesn't list those. `offer` judges any quantity exactly.
 - A price may rely on its total being rounded up, since the rounded total is what the buyer pays.
 - Only the pieces ordered count toward the cost of goods, but a part-filled carton costs a whole
   box.
@@ -53,3 +64,5 @@ None.
   a quantity at all, so it's refused with the message for a badly written one.
 - A ladder or an offer is also refused as too large if one of the larger orders that it tries is.
   So an offer whose suggestions are too large to work out is bad input, and gets no verdict.
+- A list is refused as too large if any order that it covers is, at any price that's listed for it.
+- A `--margin` of 100% or more gets the message for a badly written one, as it would on a sheet.
