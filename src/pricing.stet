@@ -176,6 +176,22 @@ pub fn Terms.deal(self, quantity: Count, price: Price) -> Deal {
   Deal { quantity, price, total, shipment, cost: @cost(quantity, shipment) }
 }
 
+// Returns the deal's price on another quantity. It's quicker than `deal` if the cartons are the
+// same, since their freight is known.
+pub fn Terms.with_quantity(self, deal: Deal, quantity: Count) -> Deal {
+  proved require @adds_up(deal)
+  claim if succeeds {
+    result.quantity == quantity and result.price == deal.price and @adds_up(result)
+  }
+
+  if quantity.ceil_div(@carton.pieces) != deal.shipment.cartons {
+    return @deal(quantity, deal.price)
+  }
+
+  total = @invoicing.total(deal.price, quantity)
+  Deal { ..deal, quantity, total, cost: @cost(quantity, deal.shipment) }
+}
+
 pub fn Terms.accepts(self, deal: Deal) -> Bool {
   claim if succeeds { result == @earns_enough(deal) }
 
