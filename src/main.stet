@@ -7,6 +7,7 @@ import ./invoice { Money, Price }
 import ./ladder { TooManyCartons }
 import ./numbers { Count, TooLarge }
 import ./offer { Unprintable }
+import ./price_list { TooLong }
 import ./report
 import ./sheet { Mistake, Sheet }
 
@@ -15,6 +16,7 @@ type Command =
   | ladder(sheet: cli.File, quantity: List<Text>)  // price these quantities, or else the sheet's
   // judge a counteroffer; exits with 1 if refused
   | offer(sheet: cli.File, quantity: Text, price: Text)
+  | list(sheet: cli.File, quantity: List<Text>)  // print a price list to hand to a buyer
 
 Command is cli.Cli
 
@@ -50,16 +52,21 @@ fn bad_price(costs: Sheet, text: Str) -> BadInput {
   BadInput { message: "the price must be a number above 0 with up to {decimals}, not \"{text}\"" }
 }
 
+// Whether these are the quantities as they were typed, or the sheet's own if none was.
+spec fn are_asked_for(counts: [Count], costs: Sheet, asked: [Text]) -> Bool {
+  if asked.is_empty() { return counts == costs.ladder }
+  counts.size == asked.size
+    and every at, text in asked { figures.spells_count(text.bytes, counts[at]) }
+}
+
+fn read_quantities(costs: Sheet, asked: [Text]) -> List<Count> {
+  if asked.is_empty() { costs.ladder } else { asked.map(read_quantity) }
+}
+
 fn run_ladder(costs: Sheet, asked: [Text]) -> Answer {
   // The ladder is built on this sheet, for the quantities as they were typed.
   claim before ladder.build(terms, counts) {
-    terms == costs.terms
-      and if asked.is_empty() {
-        counts == costs.ladder
-      } else {
-        counts.size == asked.size
-          and every at, text in asked { figures.spells_count(text.bytes, counts[at]) }
-      }
+    terms == costs.terms and are_asked_for(counts, costs, asked)
   }
 
   claim if succeeds {
@@ -68,7 +75,7 @@ fn run_ladder(costs: Sheet, asked: [Text]) -> Answer {
 
   claim (fails TooManyCartons) == (ladder.build failed TooManyCartons { .. })
 
-  quantities = if asked.is_empty() { copy costs.ladder } else { asked.map(read_quantity) }
+  quantities = read_quantities(costs, asked)
   Answer { text: report.ladder(costs, ladder.build(costs.terms, quantities)) }
 }
 
@@ -96,10 +103,16 @@ fn run_offer(costs: Sheet, quantity: Count, price_text: Str) -> Answer {
   }
 }
 
+fn run_list(costs: Sheet, asked: [Text]) -> Answer {
+  quantities = read_quantities(costs, asked)
+  Answer { text: report.list(costs, price_list.build(costs.terms, quantities)) }
+}
+
 fn run(command: Command) -> Answer {
   match command {
     :ladder(file, quantities) => run_ladder(read_sheet(file), quantities)
     :offer(file, quantity, price) => run_offer(read_sheet(file), read_quantity(quantity), price)
+    :list(file, quantities) => run_list(read_sheet(file), quantities)
   }
 }
 
@@ -116,6 +129,9 @@ fn main() -> u8 {
       TooManyCartons(refusal) =>
         "{refusal.largest.with_commas()} pieces is too large for a ladder, which takes up to "
           + "{ladder.max_cartons.with_commas()} cartons. Put spaces between quantities."
+      TooLong(_) => "this list would end past {price_list.max_pieces.with_commas()} pieces or "
+        + "{price_list.max_cartons.with_commas()} cartons. "
+        + "A list ends at twice the cartons that its largest quantity needs."
       TooLarge(_) => "this order's figures are too large to work out exactly"
     })
   }

@@ -134,9 +134,10 @@ test "a price that can't be printed isn't judged" with scenarios {
 }
 
 test "a sheet's names can't send commands to the terminal" with scenarios {
+  command = each("ladder odd", "list odd 100")
   with_tool(() => {
     write_file("odd", buttons().replace("resin", "\u{1b}[2J").replace("= USD", "= \u{1b}[2J"))
-    result = run_command("ladder odd")
+    result = run_command(command)
     expect result.exit_code == 0 and not result.stdout.contains("\u{1b}")
   })
 }
@@ -250,6 +251,146 @@ test "the limit is on the sheet's ladder only when that's priced, and never on a
     expect run_command("ladder long") == too_many_cartons("20,000,000,001")
     expect run_command("ladder long 20,000,000,000") == CommandResult { stdout: at_the_limit }
     expect run_command("offer long 20,000,000,001 0.0070") == CommandResult { stdout: accepted }
+  })
+}
+
+test "a price list" with scenarios {
+  expected = """
+    18L resin shirt button, in USD a piece
+    Packed 20,000 to a carton. Prices include freight.
+
+      From       To  Any quantity  Whole cartons
+    10,000   19,999        0.0160              -
+    20,000   49,999        0.0143         0.0101
+    50,000  120,000        0.0100         0.0090
+
+    Totals are rounded half-up to 2 decimals. For other quantities, please ask.
+
+    """
+  with_tool(() => {
+    expect run_command("list buttons 10000 20000 50000") == CommandResult { stdout: expected }
+  })
+}
+
+test "a list of the sheet's own quantities" with scenarios {
+  expected = """
+    18L resin shirt button, in USD a piece
+    Packed 20,000 to a carton. Prices include freight.
+
+         From         To  Any quantity  Whole cartons
+       10,000     19,999        0.0160              -
+       20,000     49,999        0.0143         0.0101
+       50,000     79,999        0.0100         0.0090
+       80,000    199,999        0.0088         0.0079
+      200,000    999,999        0.0074         0.0071
+    1,000,000  2,000,000        0.0071         0.0070
+
+    Totals are rounded half-up to 2 decimals. For other quantities, please ask.
+
+    """
+  with_tool(() => {
+    expect run_command("list buttons") == CommandResult { stdout: expected }
+  })
+}
+
+test "a list's quantities are sorted, and every piece counts" with scenarios {
+  expected = """
+    #3 nylon zipper, 18 cm, in EUR a piece
+    Packed 5,000 to a carton. Prices include freight.
+
+      From      To  Any quantity  Whole cartons
+     2,000   5,999         0.124          0.068
+     6,000  19,999         0.079          0.059
+    20,000  40,000         0.052          0.049
+
+    Totals are rounded down to 0 decimals. For other quantities, please ask.
+
+    """
+  with_tool(() => {
+    write_file("zippers", zippers_file)
+    expect run_command("offer zippers 6000 0.078").exit_code == 0
+    expect run_command("offer zippers 6012 0.078").exit_code == 1
+    expect run_command("list zippers 6000 20,000 6,000 2000") == CommandResult { stdout: expected }
+  })
+}
+
+test "a list joins rows that have the same prices" with scenarios {
+  expected = """
+    18L resin shirt button, in USD a piece
+    Packed 20,000 to a carton. Prices include freight.
+
+      From       To  Any quantity  Whole cartons
+    20,000   49,999        0.0143         0.0103
+    50,000  400,000        0.0108         0.0103
+
+    Totals are rounded half-up to 2 decimals. For other quantities, please ask.
+
+    """
+  with_tool(() => {
+    write_file("dearer", buttons() + "freight-band = 150 60\n")
+    expect run_command("list dearer 20000 50000 80000 200000") == CommandResult { stdout: expected }
+  })
+}
+
+fn buttons_in_dong() -> Text {
+  buttons()
+    .replace("= USD", "= VND")
+    .replace("6.90 7.30", "0.00028 0.0003")
+    .replace("price-decimals = 4", "price-decimals = 0")
+    .replace("total-decimals = 2", "total-decimals = 1")
+    .replace("half-up", "half-even")
+}
+
+test "a list with whole prices, a row of one quantity and totals to 1 decimal" with scenarios {
+  expected = """
+    18L resin shirt button, in VND a piece
+    Packed 20,000 to a carton. Prices include freight.
+
+      From      To  Any quantity  Whole cartons
+     1,000  19,999         3,019              -
+    20,000  20,000           351            249
+    20,001  80,000           351            227
+
+    Totals are rounded half-even to 1 decimal. For other quantities, please ask.
+
+    """
+  with_tool(() => {
+    write_file("dong", buttons_in_dong())
+    expect run_command("list dong 1000 20000 20001") == CommandResult { stdout: expected }
+  })
+}
+
+test "a list isn't printed if an offer at one of its prices would be too large" with scenarios {
+  too_large = bad_input("this order's figures are too large to work out exactly")
+  with_tool(() => {
+    write_file("dong", buttons_in_dong())
+    expect run_command("list dong 1").stdout.contains("2,916,044")
+    expect run_command("offer dong 4,000,000 2916044") == too_large
+    expect run_command("list dong 1 2,000,000") == too_large
+  })
+}
+
+const too_long = "this list would end past 100,000,000 pieces or 2,000,000 cartons. "
+  + "A list ends at twice the cartons that its largest quantity needs."
+
+test "a list is refused past either limit, or for a bad sheet or quantity" with scenarios {
+  with_tool(() => {
+    expect run_command("list buttons 20000 50,000,001") == bad_input(too_long)
+    write_file("singles", buttons().replace("pieces = 20,000", "pieces = 1"))
+    expect run_command("list singles 1,000,001") == bad_input(too_long)
+    expect run_command("list buttons 10 0")
+      == bad_input(`a quantity must be a whole number above 0, not "0"`)
+    write_file("slip", buttons() + "freight-band = 1 000 27.5\n")
+    expect run_command("list slip") == bad_input("slip:32: {band_forms}")
+  })
+}
+
+test "a list's limits are on the sheet's quantities only when those are listed" with scenarios {
+  with_tool(() => {
+    write_file("long", buttons().cut_text("ladder =").0 + "ladder = 50,000,001 20,000")
+    expect run_command("list long") == bad_input(too_long)
+    result = run_command("list long 20000")
+    expect result.exit_code == 0 and result == run_command("list buttons 20000")
   })
 }
 

@@ -6,6 +6,7 @@ import ./invoice { Money, Places }
 import ./ladder { Collapse, Rung }
 import ./numbers { Cost }
 import ./offer { Verdict }
+import ./price_list { Row }
 import ./pricing { Deal, Percent, Rate }
 import ./sheet { Sheet }
 
@@ -64,11 +65,16 @@ fn margin_text(sheet: Sheet, deal: Deal, rate: Rate) -> Text {
   percent_text(margin)
 }
 
+fn currency_text(sheet: Sheet) -> Text { printf.replace_control_chars(sheet.currency) }
+
+fn title(sheet: Sheet) -> Text {
+  "{printf.replace_control_chars(sheet.item)}, in {currency_text(sheet)} a piece\n"
+}
+
 fn heading(sheet: Sheet) -> Text {
-  currency = printf.replace_control_chars(sheet.currency)
-  "{printf.replace_control_chars(sheet.item)}, in {currency} a piece\n"
+  title(sheet)
     + "The minimum margin is {sheet.terms.shares.min_margin}% at the worst rate, "
-    + "{rate_text(sheet.terms.rates.worst)} CNY to the {currency}.\n"
+    + "{rate_text(sheet.terms.rates.worst)} CNY to the {currency_text(sheet)}.\n"
 }
 
 fn aligned(rows: [List<Text>]) -> Text {
@@ -188,4 +194,37 @@ pub fn counteroffer(sheet: Sheet, verdict: Verdict) -> Text {
     + "The lowest price for that quantity is {price_text(sheet, verdict.lowest)}.\n\n"
     + deal_table(sheet, [verdict.offer])
     + suggestions(sheet, verdict)
+}
+
+fn list_row(sheet: Sheet, row: Row) -> List<Text> {
+  claim result is [from, to, any_quantity, whole_cartons]
+    and from.bytes == decimal_with_commas(row.from)
+    and to.bytes == decimal_with_commas(row.to)
+    and shows_money(any_quantity, row.any_quantity, sheet.terms.invoicing.price_places)
+    and if any quantity in row.from..=row.to { quantity % sheet.terms.carton.pieces == 0 } {
+      shows_money(whole_cartons, row.whole_cartons, sheet.terms.invoicing.price_places)
+    } else {
+      whole_cartons == "-"
+    }
+
+  places = sheet.terms.invoicing.price_places
+  has_whole_cartons = row.to - row.to % sheet.terms.carton.pieces >= row.from
+  [
+    row.from.with_commas(),
+    row.to.with_commas(),
+    invoice.printed(row.any_quantity, places),
+    if has_whole_cartons { invoice.printed(row.whole_cartons, places) } else { "-" },
+  ]
+}
+
+// This is handed to the buyer, so it mustn't show our costs, shares or exchange rates.
+pub fn list(sheet: Sheet, rows: [Row]) -> Text {
+  var cells: List<List<Text>> = [["From", "To", "Any quantity", "Whole cartons"]]
+  for row in rows { cells.push(list_row(sheet, row)) }
+  invoicing = sheet.terms.invoicing
+  decimals = invoicing.total_places.with_noun("decimal", "decimals")
+  title(sheet)
+    + "Packed {sheet.terms.carton.pieces.with_commas()} to a carton. Prices include freight.\n\n"
+    + "{aligned(cells)}\nTotals are rounded {invoicing.rounding.word} to {decimals}. "
+    + "For other quantities, please ask.\n"
 }
