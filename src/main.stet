@@ -8,6 +8,7 @@ import ./ladder { TooManyCartons }
 import ./numbers { Count, TooLarge }
 import ./offer { Unprintable }
 import ./price_list { TooLong }
+import ./pricing { Shares, Terms }
 import ./report
 import ./sheet { Mistake, Sheet }
 
@@ -16,9 +17,14 @@ type Command =
   | ladder(sheet: cli.File, quantity: List<Text>)  // price these quantities, or else the sheet's
   // judge a counteroffer; exits with 1 if refused
   | offer(sheet: cli.File, quantity: Text, price: Text)
-  | list(sheet: cli.File, quantity: List<Text>)  // print a price list to hand to a buyer
+  | list(sheet: cli.File, quantity: List<Text>, ListOptions)  // print a price list for a buyer
+
+data ListOptions {
+  margin: Text?,  // price for this margin, such as 25%, in place of min-margin
+}
 
 Command is cli.Cli
+ListOptions is cli.Cli { margin as "--margin PERCENT" }
 
 const exit_refused: u8 = 1
 const exit_bad_input: u8 = 2
@@ -103,16 +109,33 @@ fn run_offer(costs: Sheet, quantity: Count, price_text: Str) -> Answer {
   }
 }
 
-fn run_list(costs: Sheet, asked: [Text]) -> Answer {
+// Returns the terms with the margin from `--margin` as their minimum.
+fn with_margin(terms: Terms, text: Str) -> Terms {
+  Shares { commission, min_margin } = terms.shares
+  margin = sheet.parse_share(text)
+    else fail BadInput { message: "--margin must be {sheet.share_form}, not \"{text}\"" }
+  if margin < min_margin {
+    fail BadInput { message: "--margin can't be below the sheet's min-margin of {min_margin}%" }
+  }
+
+  if commission + margin >= 100 {
+    fail BadInput { message: "commission and --margin must add up to less than 100%" }
+  }
+
+  Terms { ..terms, shares: Shares { commission, min_margin: margin } }
+}
+
+fn run_list(costs: Sheet, asked: [Text], margin: Text?) -> Answer {
   quantities = read_quantities(costs, asked)
-  Answer { text: report.list(costs, price_list.build(costs.terms, quantities)) }
+  terms = if margin is some(text) { with_margin(costs.terms, text) } else { costs.terms }
+  Answer { text: report.list(costs, price_list.build(terms, quantities)) }
 }
 
 fn run(command: Command) -> Answer {
   match command {
     :ladder(file, quantities) => run_ladder(read_sheet(file), quantities)
     :offer(file, quantity, price) => run_offer(read_sheet(file), read_quantity(quantity), price)
-    :list(file, quantities) => run_list(read_sheet(file), quantities)
+    :list(file, quantities, options) => run_list(read_sheet(file), quantities, options.margin)
   }
 }
 

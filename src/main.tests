@@ -357,6 +357,8 @@ test "a list with whole prices, a row of one quantity and totals to 1 decimal" w
   with_tool(() => {
     write_file("dong", buttons_in_dong())
     expect run_command("list dong 1000 20000 20001") == CommandResult { stdout: expected }
+    expect run_command("list dong 1000 20000 20001 --margin 15%")
+      == CommandResult { stdout: expected }
   })
 }
 
@@ -391,6 +393,51 @@ test "a list's limits are on the sheet's quantities only when those are listed" 
     expect run_command("list long") == bad_input(too_long)
     result = run_command("list long 20000")
     expect result.exit_code == 0 and result == run_command("list buttons 20000")
+  })
+}
+
+test "a list with room to bargain" with scenarios {
+  expected = """
+    18L resin shirt button, in USD a piece
+    Packed 20,000 to a carton. Prices include freight.
+
+      From       To  Any quantity  Whole cartons
+    10,000   19,999        0.0183              -
+    20,000   49,999        0.0162         0.0115
+    50,000  120,000        0.0113         0.0102
+
+    Totals are rounded half-up to 2 decimals. For other quantities, please ask.
+
+    """
+  with_tool(() => {
+    expect run_command("list buttons 10000 20000 50000 --margin 25%")
+      == CommandResult { stdout: expected }
+  })
+}
+
+test "a list's margin is written as on a sheet" with scenarios {
+  margin = each("25", "0.25", "", "%", "-25%", "+25%", "2e1%", "25.001%", "25,5%", "100%")
+  with_tool(() => {
+    expect run_command("list buttons 20000 --margin={margin}")
+      == bad_input("--margin must be from 0% to 99.99%, with its % sign, not \"{margin}\"")
+  })
+}
+
+test "a list's margin is at least the minimum, and leaves something for the costs" with scenarios {
+  with_tool(() => {
+    expect run_command("list buttons 20000 --margin 14.99%")
+      == bad_input("--margin can't be below the sheet's min-margin of 15.00%")
+    expect run_command("list buttons 20000 --margin 96.99%").exit_code == 0
+    expect run_command("list buttons 20000 --margin 97%")
+      == bad_input("commission and --margin must add up to less than 100%")
+  })
+}
+
+test "only a list takes a margin" with scenarios {
+  command = each("ladder buttons 20000", "offer buttons 20000 0.011")
+  with_tool(() => {
+    expect run_command("{command} --margin 25%")
+      == bad_input("unknown option --margin (see --help)")
   })
 }
 

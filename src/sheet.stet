@@ -15,6 +15,8 @@ pub data Mistake { line: Int?, message: Text }
 const band_forms = "a first kg and CNY a kg, with up to 3 decimals, and then any flat charge, "
   + `as in "freight-band = 71 22" or "freight-band = 0 30 flat 90"`
 
+pub const share_form = "from 0% to 99.99%, with its % sign"
+
 table Setting     | expected: Str {
   item            | "the name of the goods"
   currency        | "the buyer's currency, such as USD"
@@ -28,8 +30,8 @@ table Setting     | expected: Str {
   weight_step_kg  | "a weight above 0, with up to 3 decimals"
   freight_band    | band_forms
   freight_minimum | "an amount of CNY from 0 up, with up to 6 decimals"
-  commission      | "from 0% to 99.99%, with its % sign"
-  min_margin      | "from 0% to 99.99%, with its % sign"
+  commission      | share_form
+  min_margin      | share_form
   exchange_rates  | "one or two rates above 0, with up to 8 decimals, as in 6.90 7.30"
   price_decimals  | "a whole number from 0 to 6"
   total_decimals  | "a whole number from 0 to 6"
@@ -266,7 +268,7 @@ fn parse_places(text: Str) -> Places? { Places.of(try text.parse_digits(10)) }
 fn parse_rounding(text: Str) -> Rounding? { Rounding.all.first_where(way => way.word == text) }
 
 // The sign is required, so that 0.15 can't be meant as 15% and read as 0.15%.
-fn parse_share(text: Str) -> Share? {
+pub fn parse_share(text: Str) -> Share? {
   claim if result is some(share) { spells_share(text.bytes, share) }
 
   Share.of(try parse_decimal<Percent>((try text.strip_suffix("%")).trim()))

@@ -11,7 +11,7 @@ spec fn value_on(line: Str, setting: Setting) -> Str? {
   if name.trim() == setting.word() { value.trim() } else { none }
 }
 
-spec fn spells_share(value: [u8], share: Share) -> Bool {
+pub spec fn spells_share(value: [u8], share: Share) -> Bool {
   opaque
 
   value.last() == '%' and spells(value[..value.size - 1].trim(), share.units, 2)
