@@ -5,7 +5,9 @@ import random
 import re
 import subprocess
 from collections import Counter
+from copy import copy
 from fractions import Fraction as F
+from functools import cache
 from math import ceil, floor
 
 ROUNDINGS = {"half-up": lambda x: floor(x + F(1, 2)), "half-even": round, "up": ceil, "down": floor}
@@ -109,10 +111,12 @@ class Sheet:
         write_sheet([*settings.items(), ("ladder", " ".join(map(count_text, self.ladder))),
                      *(("freight-band", band_text(*band)) for band in bands)])
 
+    @cache
     def __getitem__(self, name):
         value = self.settings[name].replace(",", "")
         return F(value[:-1]) / 100 if value.endswith("%") else F(value)
 
+    @cache
     def costs(self, quantity):
         cartons = ceil(F(quantity, self.pieces))
         length, width, height = map(F, self.settings["carton-cm"].split())
@@ -164,7 +168,7 @@ def run(*arguments):
     """Returns the exit code, the output, and the rows of numbers in its tables."""
     done = subprocess.run([os.environ["PROGRAM"], *map(str, arguments)], capture_output=True, encoding="utf-8")
     lines = [line.replace(",", "").replace("%", "").split() for line in done.stdout.splitlines()]
-    rows = [[None if cell == "n/a" else F(cell) for cell in line]
+    rows = [[None if cell in ("n/a", "-") else F(cell) for cell in line]
             for line in lines if line and line[0][0].isdigit()]
     return done.returncode, done.stdout + done.stderr, rows
 
@@ -246,6 +250,60 @@ def check_offer(sheet):
     check_heading(sheet, output)
 
 
+def lowest_for_all(sheet, quantities):
+    """Gives what `Sheet.lowest` does, but only searches on the quantities that turn out to matter."""
+    short = quantities
+    while short:
+        price = sheet.lowest(rng.choice(short))
+        short = [n for n in short if not sheet.is_enough(n, price)]
+    return price
+
+
+def list_rows(sheet, starts):
+    end = 2 * sheet.costs(starts[-1])[0] * sheet.pieces
+    rows = []
+    for start, after in zip(starts, starts[1:] + [end + 1]):
+        onward = range(start, end + 1)
+        whole = [n for n in onward if n % sheet.pieces == 0]
+        prices = [lowest_for_all(sheet, onward), lowest_for_all(sheet, whole)]
+        if all(sheet.is_enough(n, prices[0] - sheet.tick) for n in [start, *(n + 1 for n in whole[:-1])]):
+            seen["a carton's later piece sets the price"] += 1
+        if rows and rows[-1][2:] == prices:
+            rows[-1][1] = after - 1
+            seen["joined"] += 1
+        else:
+            rows.append([start, after - 1, *prices])
+
+    for row in rows:
+        if all(n % sheet.pieces for n in range(row[0], row[1] + 1)):
+            row[3] = None
+            seen["no whole cartons"] += 1
+    return rows
+
+
+def check_list(sheet, asked, *options):
+    expected = list_rows(sheet, sorted(set(asked or sheet.ladder)))
+    code, output, rows = run("list", "sheet", *map(count_text, asked), *options)
+    expect((code, rows) == (0, expected), output, expected)
+
+    settings = sheet.settings
+    decimals = "1 decimal" if sheet["total-decimals"] == 1 else f"{settings['total-decimals']} decimals"
+    words = [f"{settings['item']}, in {settings['currency']} a piece",
+             f"Packed {sheet.pieces:,} to a carton. Prices include freight.",
+             "From To Any quantity Whole cartons",
+             f"Totals are rounded {settings['total-rounding']} to {decimals}. For other quantities, please ask."]
+    lines = [" ".join(line.split()) for line in output.splitlines() if line]
+    expect(lines[:3] + lines[3 + len(rows):] == words, output, words)
+
+
+def check_list_with_margin(sheet):
+    hundredths = rng.randrange(int(sheet["min-margin"] * 10000), int((1 - sheet["commission"]) * 10000))
+    margin = f"{hundredths // 100}.{hundredths % 100:02}%"
+    raised = copy(sheet)
+    raised.settings = {**sheet.settings, "min-margin": margin}
+    check_list(raised, [some_quantity(sheet) for _ in range(5)], "--margin", margin)
+
+
 for draw in (round_figures, any_figures):
     seen.clear()
     for _ in range(120):
@@ -256,3 +314,18 @@ for draw in (round_figures, any_figures):
         check_offer(sheet)
 
     assert len(seen) == 6, f"the sheets from {draw.__name__} missed a kind of case: {seen}"
+
+for draw in (round_figures, any_figures):
+    seen.clear()
+    for _ in range(25):
+        settings, bands = draw()
+        # The model tries every piece of a list, so these cartons are small.
+        sheet = Sheet({**settings, "carton-pieces": pick("1 2 7 12 25")}, bands)
+        check_list(sheet, [])
+        check_list_with_margin(sheet)
+
+        # With just the goods to pay for and a whole total, it's the rounding that sets the price.
+        bare = dict.fromkeys(["carton-cost", "order-cost", "freight-minimum", "total-decimals"], "0")
+        check_list(Sheet({**sheet.settings, **bare}, [("0", "0", "")]), [])
+
+    assert len(seen) == 3, f"the lists from {draw.__name__} missed a kind of case: {seen}"
