@@ -15,8 +15,10 @@ pub data Carton { pieces: Count, weight: Weight, length: Length, width: Length, 
 // A shipment of at least `from` pays `flat`, and `per_kg` on all of its weight.
 pub data Band { from: BandStart, per_kg: FreightRate, flat: Cost = 0 }
 
-// Bands may be in any order. One starts at 0, so that every weight has a band.
-pub type Bands = List<Band> where it.any(band => band.from == 0)
+// One starts at 0, so that every weight has a band. They're in order of weight, so that one is
+// quick to find however many there are: a price list looks one up for each of its cartons.
+pub type Bands = List<Band>
+  where it.any(band => band.from == 0) and every at in 1..it.size { it[at - 1].from <= it[at].from }
 
 pub data Tariff {
   cm3_per_kg: Count,  // The volumetric divisor: this much space is charged as one kilogram.
@@ -52,8 +54,7 @@ fn Tariff.band_for(self, weight: Weight) -> Band {
   claim @bands.has(result) and result.from <= weight
   claim every band in @bands { band.from <= result.from or band.from > weight }
 
-  @bands.filter(band => band.from <= weight).max_by(band => band.from)
-    else panic("one band starts at 0")
+  @bands[@bands.partition_point(band => band.from <= weight) - 1]
 }
 
 // The forwarder's bill for this weight, in Cny's units.

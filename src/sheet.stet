@@ -158,7 +158,7 @@ fn Entries.bands(self) -> Bands {
     bands[band.from.units] = band
   }
 
-  Bands.of(bands.values())
+  Bands.of(bands.values().sorted_by(band => band.from))
     else fail Mistake { line: none, message: "one freight-band must start at 0 kg" }
 }
 

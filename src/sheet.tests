@@ -51,6 +51,11 @@ expect parse(with_line("item = #5 尼龙拉链")).item == "#5 尼龙拉链"
 expect parse(with_line("freight-band = 0 42 flat 15.5")).terms.tariff.bands[0].flat == 15.5
 expect parse(with_line("freight-band = 0 42\tflat  0")) == parse(buttons())
 
+test "bands may be written in any order" {
+  band = each("freight-band = 0 42\n", "freight-band = 45 33\n")
+  expect parse(buttons().replace(band, "") + band) == parse(buttons())
+}
+
 test "a value that's out of range, or would have to be rounded, is refused" {
   line = each(
     "item =",

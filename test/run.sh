@@ -15,6 +15,12 @@ expect_exit() {
   fi
 }
 
+# A list has ten seconds. They're counted on the processor, so that a busy machine doesn't matter.
+in_time() (
+  ulimit -t 10
+  "$@"
+)
+
 expect_text() {
   grep -qF -- "$2" "$1" || { echo "expected '$2' in $1, but got: $(cat "$1")"; exit 1; }
 }
@@ -68,8 +74,57 @@ expect_text out 'No round quantity'
 expect_exit 2 "$PROGRAM" ladder sheet 9223372036854775807
 expect_text err 'too large'
 
+cat > buttons <<'END'
+item = 18L resin shirt button
+currency = USD
+piece-cost = 0.0235
+carton-cost = 6.50
+order-cost = 180
+carton-pieces = 20,000
+carton-kg = 11.2
+carton-cm = 40 30 25
+cm3-per-kg = 6000
+weight-step-kg = 0.5
+freight-band = 0 42
+freight-band = 45 33
+freight-band = 100 27.5
+freight-minimum = 320
+commission = 3%
+min-margin = 15%
+exchange-rates = 6.90 7.30
+price-decimals = 4
+total-decimals = 2
+total-rounding = half-up
+ladder = 10,000 20,000 50,000 80,000 200,000 1,000,000
+END
+
+# A list tries each piece, and takes up to 100 million.
+expect_exit 0 in_time "$PROGRAM" list buttons 1,000,000 2,000,000 50,000,000
+diff - out <<'END'
+18L resin shirt button, in USD a piece
+Packed 20,000 to a carton. Prices include freight.
+
+     From           To  Any quantity  Whole cartons
+1,000,000    1,999,999        0.0071         0.0070
+2,000,000  100,000,000        0.0070         0.0070
+
+Totals are rounded half-up to 2 decimals. For other quantities, please ask.
+END
+
+# This one is at both limits, with 100,000 quantities and as many bands. Only the last carton
+# reaches the dearest band, and so it sets every price.
+{
+  sed -e 's/^carton-pieces.*/carton-pieces = 50/' -e '/^ladder/d' sheet
+  seq 200 200 19999800 | sed 's/.*/freight-band = & 5/'
+  echo 'freight-band = 20000000 30'
+  echo "ladder = $(seq -s ' ' 500 500 50000000)"
+} > many
+expect_exit 0 in_time "$PROGRAM" list many
+expect_text out ' 500  100,000,000        1.0893         1.0893'
+
 expect_exit 2 "$PROGRAM" ladder missing
 expect_text err 'no such file or folder'
 
 expect_exit 0 "$PROGRAM" --help
 expect_text out usage
+expect_text out 'list SHEET [QUANTITY...]'
