@@ -129,7 +129,7 @@ fn find_collapse(terms: Terms, price: Price, from: Count, to: Count) -> Collapse
     deal = shortfall_after(terms, price, full_cartons) else continue
     proof shortfall_opens_a_carton(terms, deal, price, full_cartons)
     needs = terms.quote(deal.quantity)
-    proof pricing.quote_is_enough(terms, needs)
+    proof pricing.price_is_enough(terms, needs)
     if edit found is some(short) {
       short.count += 1
       if worst_margin(terms, deal) < worst_margin(terms, short.worst) { short.worst = deal }

@@ -3,6 +3,8 @@ import ./invoice { Price }
 import ./numbers { Count, rounded_up }
 import ./pricing { Deal, Terms }
 
+part proofs/price_list
+
 // Both prices hold from `from` to the end of the list, which is a whole number of cartons. So a row
 // has a price for whole cartons even if none of its own quantities fills them.
 pub data Row { from: Count, to: Count, any_quantity: Price, whole_cartons: Price }
@@ -16,6 +18,18 @@ pub data TooLong {}
 // Whether a column that sells multiples of `unit` covers this quantity in `from..=to`.
 spec fn is_covered(quantity: Int, from: Int, to: Int, unit: Count) -> Bool {
   from <= quantity <= to and quantity % unit == 0
+}
+
+pub spec fn covers_none(from: Int, to: Int, unit: Count) -> Bool {
+  every quantity: Int { not is_covered(quantity, from, to, unit) }
+}
+
+pub fn Row.has_multiple_of(self, unit: Count) -> Bool {
+  claim result == not covers_none(@from, @to, unit)
+
+  last = @to / unit * unit
+  prove is_covered(last, @from, @to, unit) == (last >= @from)
+  last >= @from
 }
 
 // Whether the price earns the margin on every covered quantity, and is our quote for one of them,
@@ -35,17 +49,26 @@ spec fn is_lowest(terms: Terms, price: Price, from: Int, to: Int, unit: Count) -
 // `from..=to`, or none if there's no such quantity. Each one is tried, since the total's rounding
 // can leave any of them short.
 fn lowest_price(terms: Terms, from: Count, to: Count, unit: Count) -> Price? {
-  claim if succeeds { (result is none) == (to / unit * unit < from) }
+  claim if succeeds and result is none { covers_none(from, to, unit) }
   claim if succeeds and result is some(price) { is_lowest(terms, price, from, to, unit) }
 
   first = rounded_up(from, unit)
+  proof no_multiple_between(from, first - 1, unit)
   if first > to { return none }
   var deal = terms.quote(first)
+  proof quote_is_lowest(terms, deal, from, unit)
   while deal.quantity <= to - unit {
-    deal = terms.with_quantity(deal, deal.quantity + unit)
-    if not terms.accepts(deal) { deal = terms.quote(deal.quantity) }
+    invariant terms.adds_up(deal) and is_covered(deal.quantity, from, to, unit)
+    invariant is_lowest(terms, deal.price, from, deal.quantity, unit)
+
+    next = terms.with_quantity(deal, deal.quantity + unit)
+    enough = if terms.accepts(next) { next } else { terms.quote(next.quantity) }
+    proof one_more_quantity(terms, next, enough, from, unit)
+    deal = enough
   }
 
+  proof no_multiple_between(deal.quantity + 1, to, unit)
+  proof same_quantities(terms, deal.price, from, deal.quantity, from, to, unit)
   deal.price
 }
 
@@ -67,21 +90,86 @@ fn list_end(terms: Terms, largest: Count) -> Count {
   2 * cartons * terms.carton.pieces
 }
 
-// Prices a row for its own quantities, and for those of the rows from `next` on.
-fn price_row(terms: Terms, from: Count, to: Count, next: Row?) -> Row {
+// `later` is the column's price for the quantities after `to`, unless the list ends there.
+fn price_onward(
+  terms: Terms,
+  from: Count,
+  to: Count,
+  end: Count,
+  unit: Count,
+  later: Price?,
+) -> Price {
+  proved require from <= to <= end
+  proved require if later is some(price) {
+    is_lowest(terms, price, to + 1, end, unit)
+  } else {
+    to == end
+  }
+
+  claim if succeeds { is_lowest(terms, result, from, end, unit) }
+
+  own = lowest_price(terms, from, to, unit)
+  price = later else return own else panic("a list ends with a whole carton")
+  proof ranges_join(terms, own, price, from, to, end, unit)
+  max(own else price, price)
+}
+
+// Whether the row's prices are the lowest that hold from this quantity to the end of the list.
+spec fn has_prices_for(terms: Terms, row: Row, from: Int, end: Int) -> Bool {
+  is_lowest(terms, row.any_quantity, from, end, 1)
+    and is_lowest(terms, row.whole_cartons, from, end, terms.carton.pieces)
+}
+
+// Returns the row that goes above `next`, or the last row if that's none.
+fn price_row(terms: Terms, from: Count, next: Row?, end: Count) -> Row {
+  proved require from <= end
+  proved require if next is some(row) {
+    from < row.from <= end and has_prices_for(terms, row, row.from, end)
+  }
+
+  claim if succeeds {
+    result.from == from and has_prices_for(terms, result, from, end)
+  }
+
+  to = if next is some(row) { row.from - 1 } else { end }
   Row {
     from,
     to,
-    any_quantity: price_onward(terms, from, to, 1, next?.any_quantity),
-    whole_cartons: price_onward(terms, from, to, terms.carton.pieces, next?.whole_cartons),
+    any_quantity: price_onward(terms, from, to, end, 1, next?.any_quantity),
+    whole_cartons: price_onward(terms, from, to, end, terms.carton.pieces, next?.whole_cartons),
   }
 }
 
-// `later` is the column's price for the quantities after `to`, unless the list ends there.
-fn price_onward(terms: Terms, from: Count, to: Count, unit: Count, later: Price?) -> Price {
-  own = lowest_price(terms, from, to, unit)
-    else return later else panic("a list ends with a whole carton")
-  if later is some(price) { max(own, price) } else { own }
+// Whether each row ends one piece before the next starts, and they run from `first` to `end`.
+spec fn run_between(rows: [Row], first: Int, end: Int) -> Bool {
+  rows.size > 0
+    and rows[0].from == first
+    and rows[rows.size - 1].to == end
+    and (every row in rows { first <= row.from <= row.to <= end })
+    and every at in 1..rows.size { rows[at - 1].to + 1 == rows[at].from }
+}
+
+spec fn rows_holding(rows: [Row], quantity: Int) -> Int {
+  rows.count(row => row.from <= quantity <= row.to)
+}
+
+// Whether every row starts at one of the quantities, and has the lowest prices for each of those
+// that it holds. So rows are only joined if they have the same prices.
+spec fn are_priced_for(terms: Terms, rows: [Row], quantities: [Count], end: Int) -> Bool {
+  every row in rows {
+    quantities.has(row.from)
+      and has_prices_for(terms, row, row.from, end)
+      and every quantity in quantities {
+        if row.from <= quantity <= row.to { has_prices_for(terms, row, quantity, end) }
+      }
+  }
+}
+
+spec fn neighbors_differ(rows: [Row]) -> Bool {
+  every at in 1..rows.size {
+    rows[at - 1].any_quantity != rows[at].any_quantity
+      or rows[at - 1].whole_cartons != rows[at].whole_cartons
+  }
 }
 
 fn has_same_prices(a: Row, b: Row) -> Bool {
@@ -90,12 +178,21 @@ fn has_same_prices(a: Row, b: Row) -> Bool {
 
 // Works up from the end of the list, so that each quantity is only tried once.
 fn price_rows(terms: Terms, starts: [Count], end: Count) -> List<Row> {
+  proved require starts.size > 0, every start in starts { start <= end }
+  proved require every at in 0..starts.size, earlier in 0..at { starts[earlier] < starts[at] }
+  claim if succeeds { run_between(result, starts[0], end) }
+  claim if succeeds { are_priced_for(terms, result, starts, end) }
+  claim if succeeds { neighbors_differ(result) }
+
   var rows = List<Row>()
-  for from in reverse starts {
-    next = rows.last()
-    to = if next is some(later) { later.from - 1 } else { end }
-    row = price_row(terms, from, to, next)
-    if next is some(later) and has_same_prices(row, later) {
+  for at, from in reverse starts {
+    invariant rows.is_empty() == (at == starts.size)
+    invariant if at < starts.size { run_back_between(rows, starts[at], end) }
+    invariant are_priced_for(terms, rows, starts, end)
+    invariant neighbors_differ(rows)
+
+    row = price_row(terms, from, rows.last(), end)
+    if rows.last() is some(next) and has_same_prices(row, next) {
       rows[rows.size - 1].from = from
     } else {
       rows.push(row)
@@ -107,11 +204,27 @@ fn price_rows(terms: Terms, starts: [Count], end: Count) -> List<Row> {
 
 // Returns the rows for these quantities, smallest first.
 pub fn build(terms: Terms, quantities: [Count]) -> List<Row> {
+  spec last = end_for(terms, quantities.max() else 0)
+  claim (fails TooLong) == is_over_limit(terms, last)
+  claim before Terms.quote(_, _) { not is_over_limit(terms, last) }
+  claim if succeeds and quantities.min() is some(smallest) { run_between(result, smallest, last) }
+  claim if succeeds and quantities.min() is some(smallest) {
+    every quantity in smallest..=last { rows_holding(result, quantity) == 1 }
+  }
+
+  claim if succeeds { are_priced_for(terms, result, quantities, last) }
+  claim if succeeds { neighbors_differ(result) }
+
   largest = quantities.max() else return []
   end = list_end(terms, largest)
   var starts = quantities.sorted()
   starts.dedup()
+  prove every quantity: Count { starts.has(quantity) == quantities.has(quantity) }
   rows = price_rows(terms, starts, end)
+  proof order_is_ignored(terms, rows, starts, quantities, end)
+  prove every quantity in starts[0]..=end { rows_holding(rows, quantity) == 1 } by {
+    one_row_holds(rows, starts[0], end, quantity, rows.size)
+  }
 
   // The buyer may keep the highest price to the end, and `offer` has to be able to total that.
   _ = terms.deal(end, rows[0].any_quantity)

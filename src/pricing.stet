@@ -122,16 +122,16 @@ proof fn higher_price_is_enough(terms: Terms, deal: Deal, higher: Deal) {
   prove higher.total >= deal.total
 }
 
-pub proof fn quote_is_enough(terms: Terms, quote: Deal) {
-  require terms.is_quote(quote)
-  claim terms.is_enough_for(quote.price, quote.quantity)
+pub proof fn price_is_enough(terms: Terms, enough: Deal) {
+  require terms.adds_up(enough), terms.earns_enough(enough)
+  claim terms.is_enough_for(enough.price, enough.quantity)
 
   prove every deal: Deal {
-    if deal.quantity == quote.quantity and deal.price >= quote.price and terms.adds_up(deal) {
+    if deal.quantity == enough.quantity and deal.price >= enough.price and terms.adds_up(deal) {
       terms.earns_enough(deal)
     }
   } by {
-    higher_price_is_enough(terms, quote, deal)
+    higher_price_is_enough(terms, enough, deal)
   }
 }
 

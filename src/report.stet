@@ -201,14 +201,14 @@ fn list_row(sheet: Sheet, row: Row) -> List<Text> {
     and from.bytes == decimal_with_commas(row.from)
     and to.bytes == decimal_with_commas(row.to)
     and shows_money(any_quantity, row.any_quantity, sheet.terms.invoicing.price_places)
-    and if any quantity in row.from..=row.to { quantity % sheet.terms.carton.pieces == 0 } {
+    and if not price_list.covers_none(row.from, row.to, sheet.terms.carton.pieces) {
       shows_money(whole_cartons, row.whole_cartons, sheet.terms.invoicing.price_places)
     } else {
       whole_cartons == "-"
     }
 
   places = sheet.terms.invoicing.price_places
-  has_whole_cartons = row.to - row.to % sheet.terms.carton.pieces >= row.from
+  has_whole_cartons = row.has_multiple_of(sheet.terms.carton.pieces)
   [
     row.from.with_commas(),
     row.to.with_commas(),
