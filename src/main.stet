@@ -111,6 +111,11 @@ fn run_offer(costs: Sheet, quantity: Count, price_text: Str) -> Answer {
 
 // Returns the terms with the margin from `--margin` as their minimum.
 fn with_margin(terms: Terms, text: Str) -> Terms {
+  claim succeeds
+    == (sheet.parse_share(text) is some(asked)
+      and asked >= terms.shares.min_margin
+      and asked + terms.shares.commission < 100)
+
   Shares { commission, min_margin } = terms.shares
   margin = sheet.parse_share(text)
     else fail BadInput { message: "--margin must be {sheet.share_form}, not \"{text}\"" }
@@ -126,6 +131,23 @@ fn with_margin(terms: Terms, text: Str) -> Terms {
 }
 
 fn run_list(costs: Sheet, asked: [Text], margin: Text?) -> Answer {
+  // The list is built on this sheet, for the quantities and the margin as they were typed.
+  claim before price_list.build(listed, counts) {
+    are_asked_for(counts, costs, asked)
+      and price_list.only_raises_margin(listed, costs.terms)
+      and if margin is some(text) {
+        sheet.spells_share(text.bytes, listed.shares.min_margin)
+      } else {
+        listed == costs.terms
+      }
+  }
+
+  claim if succeeds {
+    any price_list.build(_, _) returned rows { report.list(costs, rows) returned result.text }
+  }
+
+  claim (fails TooLong) == (price_list.build failed TooLong {})
+
   quantities = read_quantities(costs, asked)
   terms = if margin is some(text) { with_margin(costs.terms, text) } else { costs.terms }
   Answer { text: report.list(costs, price_list.build(terms, quantities)) }

@@ -1,6 +1,7 @@
 // Works out a list for a buyer, whose prices hold from a quantity up.
 import ./invoice { Price }
 import ./numbers { Count, rounded_up }
+import ./offer
 import ./pricing { Deal, Terms }
 
 part proofs/price_list
@@ -165,11 +166,15 @@ spec fn are_priced_for(terms: Terms, rows: [Row], quantities: [Count], end: Int)
   }
 }
 
-spec fn neighbors_differ(rows: [Row]) -> Bool {
-  every at in 1..rows.size {
-    rows[at - 1].any_quantity != rows[at].any_quantity
-      or rows[at - 1].whole_cartons != rows[at].whole_cartons
-  }
+// Whether `a` is lower than `b` in one column, and no higher in the other.
+spec fn is_cheaper(a: Row, b: Row) -> Bool {
+  a.any_quantity <= b.any_quantity
+    and a.whole_cartons <= b.whole_cartons
+    and (a.any_quantity < b.any_quantity or a.whole_cartons < b.whole_cartons)
+}
+
+spec fn prices_fall(rows: [Row]) -> Bool {
+  every at in 1..rows.size { is_cheaper(rows[at], rows[at - 1]) }
 }
 
 fn has_same_prices(a: Row, b: Row) -> Bool {
@@ -182,14 +187,14 @@ fn price_rows(terms: Terms, starts: [Count], end: Count) -> List<Row> {
   proved require every at in 0..starts.size, earlier in 0..at { starts[earlier] < starts[at] }
   claim if succeeds { run_between(result, starts[0], end) }
   claim if succeeds { are_priced_for(terms, result, starts, end) }
-  claim if succeeds { neighbors_differ(result) }
+  claim if succeeds { prices_fall(result) }
 
   var rows = List<Row>()
   for at, from in reverse starts {
     invariant rows.is_empty() == (at == starts.size)
     invariant if at < starts.size { run_back_between(rows, starts[at], end) }
     invariant are_priced_for(terms, rows, starts, end)
-    invariant neighbors_differ(rows)
+    invariant every done in 1..rows.size { is_cheaper(rows[done - 1], rows[done]) }
 
     row = price_row(terms, from, rows.last(), end)
     if rows.last() is some(next) and has_same_prices(row, next) {
@@ -213,7 +218,7 @@ pub fn build(terms: Terms, quantities: [Count]) -> List<Row> {
   }
 
   claim if succeeds { are_priced_for(terms, result, quantities, last) }
-  claim if succeeds { neighbors_differ(result) }
+  claim if succeeds { prices_fall(result) }
 
   largest = quantities.max() else return []
   end = list_end(terms, largest)
@@ -229,4 +234,30 @@ pub fn build(terms: Terms, quantities: [Count]) -> List<Row> {
   // The buyer may keep the highest price to the end, and `offer` has to be able to total that.
   _ = terms.deal(end, rows[0].any_quantity)
   rows
+}
+
+// Whether `raised` is `terms` with the same minimum margin or a higher one, and no other change.
+pub spec fn only_raises_margin(raised: Terms, terms: Terms) -> Bool {
+  raised == Terms { ..terms, shares: raised.shares }
+    and raised.shares.commission == terms.shares.commission
+    and raised.shares.min_margin >= terms.shares.min_margin
+}
+
+// We never turn down a buyer who orders from the list, whatever margin it was priced for.
+pub proof fn listed_price_is_accepted(
+  terms: Terms,
+  raised: Terms,
+  price: Price,
+  from: Int,
+  end: Int,
+  unit: Count,
+  quantity: Count,
+) {
+  require only_raises_margin(raised, terms), is_lowest(raised, price, from, end, unit)
+  require is_covered(quantity, from, end, unit)
+  claim terms.invoicing.can_print(price)
+  claim if offer.judge(terms, quantity, price) returns verdict { verdict.is_accepted }
+
+  prove raised.is_enough_for(price, quantity)
+  prove terms.is_enough_for(price, quantity)
 }
