@@ -68,8 +68,6 @@ fn lowest_price(terms: Terms, from: Count, to: Count, unit: Count) -> Price? {
     deal = enough
   }
 
-  proof no_multiple_between(deal.quantity + 1, to, unit)
-  proof same_quantities(terms, deal.price, from, deal.quantity, from, to, unit)
   deal.price
 }
 

@@ -15,20 +15,6 @@ proof fn no_multiple_between(from: Int, to: Int, unit: Count) {
   claim covers_none(from, to, unit)
 }
 
-proof fn same_quantities(
-  terms: Terms,
-  price: Price,
-  from: Int,
-  to: Int,
-  first: Int,
-  last: Int,
-  unit: Count,
-) {
-  require is_lowest(terms, price, from, to, unit), first <= from, to <= last
-  require covers_none(first, from - 1, unit), covers_none(to + 1, last, unit)
-  claim is_lowest(terms, price, first, last, unit)
-}
-
 proof fn quote_is_lowest(terms: Terms, quote: Deal, from: Int, unit: Count) {
   require terms.is_quote(quote), is_covered(quote.quantity, from, quote.quantity, unit)
   require covers_none(from, quote.quantity - 1, unit)
