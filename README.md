@@ -2,7 +2,7 @@
 
 Prices tiny goods, such as buttons and zippers, for export. It rounds an order up to whole cartons
 and chargeable weight, and finds the lowest printable price that keeps your margin at the worst
-exchange rate. It shows where that margin collapses, and judges counteroffers.
+exchange rate. It shows where that margin collapses, judges counteroffers, and prints price lists.
 
 Build it with `stet build -o tmp/quote-guard`.
 
@@ -55,8 +55,38 @@ It suggests the nearest acceptable quantity on each side, as a round number of p
 whole cartons, from a tenth of the buyer's quantity to ten times it. Both are counted in three
 digits, so an order of 1,000 cartons or more is tried in steps of ten cartons or more.
 
-The exit code is 0 for a ladder or an accepted offer, 1 for a refused offer, 2 for bad input, and 3
-if the output couldn't be written, or 141 if that's because a pipe was closed.
+## A price list for a buyer
+
+    $ tmp/quote-guard list examples/buttons.quote 10000 20000 50000
+    18L resin shirt button, in USD a piece
+    Packed 20,000 to a carton. Prices include freight.
+
+      From       To  Any quantity  Whole cartons
+    10,000   19,999        0.0160              -
+    20,000   49,999        0.0143         0.0101
+    50,000  120,000        0.0100         0.0090
+
+    Totals are rounded half-up to 2 decimals. For other quantities, please ask.
+
+A list shows none of your costs, and its prices hold from a quantity up. Quantities are read as for
+a ladder. Each starts a row, and the list ends at twice the cartons that the largest needs, all full.
+
+`Any quantity` is the lowest printable price that earns the margin on every number of pieces from
+the row's `From` to the end of the whole list, so a buyer who orders more can keep it.
+`Whole cartons` is the same, for just the quantities that fill their cartons. Neighboring rows with
+the same two prices are joined, and then a row with no whole-carton quantity of its own shows `-`.
+
+To leave room to bargain, add `--margin 25%`, which prices the list for that margin in place of
+`min-margin`. It needs its % sign, can't be below `min-margin`, and has to add up to less than 100%
+with the commission.
+
+A list may end at up to 100,000,000 pieces and up to 2,000,000 cartons, and is bad input past
+either. The longest takes about two seconds.
+
+## Exit codes
+
+The exit code is 0 for a ladder, a list or an accepted offer, 1 for a refused offer, 2 for bad
+input, and 3 if the output couldn't be written, or 141 if that's because a pipe was closed.
 
 ## The cost sheet
 
@@ -123,19 +153,36 @@ These hold whenever the program gives an answer.
 - After a refusal, the nearest acceptable round quantity on each side is suggested, in pieces and
   in whole cartons, if there's one nearby. Quantities that aren't round aren't tried.
 
+**Price lists**
+- Every listed price is printable, and earns the list's margin at the worst rate on every quantity
+  that its column covers, from its row's `From` to the end of the list. No lower printable price
+  earns it on them all. Any verdict that `offer` gives on such an order is to accept it.
+- Every quantity from the smallest asked for to the end of the list is in exactly one row, and each
+  row starts at one that was asked for.
+- Prices never rise down the list, and neighboring rows are joined exactly when both of their
+  prices are the same.
+- The list's margin is the sheet's, or else the one typed after `--margin`, which changes no other
+  term. Once that's read, it's refused exactly when it's below `min-margin`, or reaches 100% with
+  the commission.
+- Once its quantities and margin are read, a list is refused for its length exactly when it would
+  end past either limit. Nothing is priced first.
+
 **Printing**
 - The quantities, prices, total and margins in a table's row spell the figures that were worked out
   for it. A margin is the true one, rounded down to 0.01%.
+- A list's row shows `-` exactly when none of its quantities fills its cartons.
 
 It's also proved that an everyday quantity can always be priced: up to 100 million pieces, at least
 100 to a carton, in a currency that's worth at least 1 CNY. So it leaves out the yen and the dong.
 The other bounds are wide, and are on `everyday_orders_are_quoted` in src/pricing.stet. That's about
-one price, and not about the searches of a whole ladder or offer.
+one price, and not about the searches of a whole ladder, offer or list.
 
 ## What's only tested
 
-- That a well-written sheet or figure is accepted, that a ladder or an offer isn't refused as too
-  large for 64 bits without need, and that the program doesn't crash.
+- That a well-written sheet or figure is accepted, that a ladder, an offer or a list isn't refused
+  as too large for 64 bits without need, and that the program doesn't crash.
+- That a list is refused if an order that it covers would be too large for `offer`.
+- That a list prints nothing about our costs or margin, and how long it takes.
 - That the limit on a ladder's cartons doesn't stop an offer, or stop a sheet from being read.
 - That a sheet is refused if two freight bands start at the same weight, or if a line has a line
   break inside it. The proofs take a line to end only at LF or CR LF.
