@@ -1,10 +1,11 @@
 # Notes
 
 ## Open questions about the spec
-- Should a list be printed if `offer` can't work out one of the orders that it covers? In dong, one
-  button costs about 3 million, and a list from 1 to 4,000,000 lets the buyer keep that price to the
-  end, where the total doesn't fit in 64 bits. The ticket says that `offer` accepts every listed
-  price, so for now such a list is refused as too large.
+- What should `--discount` do when it takes a price below `min-margin`? The ticket doesn't say, and
+  rule 1 forbids quoting such a price. On the buttons sheet, `list 10000 20000 50000 --discount 5%`
+  would turn 0.0160 into 0.0152, which `offer` refuses for 10,000 pieces. For now such a list is
+  refused (rule 18), so any discount above 0% needs a `--margin` that leaves room for it. Stopping
+  the price at our lowest instead would make "5% off" untrue, and show the buyer that lowest price.
 
 ## Rules that must always hold
 1. Every price that we quote earns the minimum margin, even at the worst exchange rate.
@@ -23,12 +24,20 @@
 11. A ladder is refused for its cartons exactly when one of the quantities that it's to price needs
     more than 1,000,000.
 12. Every listed price earns the list's margin at the worst rate, and so is accepted by `offer`, on
-    every quantity that its column covers, from its row's `From` to the end of the list.
-13. No lower printable price earns the list's margin on all of those quantities.
+    every quantity that its column covers, from its row's `From` to the end of the list. For a price
+    at the fair, that margin is `min-margin`, whatever `--margin` says.
+13. No lower printable price earns the list's margin on all of those quantities. That's before any
+    discount.
 14. Every quantity from the smallest asked for to the end of a list is in exactly one row.
 15. A list shows no cost, freight charge, commission, margin or exchange rate.
 16. A list is refused for its length, before anything is priced, exactly when it would end past
     100,000,000 pieces or 2,000,000 cartons.
+17. A price at the fair is the one to its left less the discount, rounded down. It's printable, and
+    never above that price.
+18. A list is refused for its discount exactly when a price at the fair would miss `min-margin` on
+    a quantity that it covers.
+19. `--discount` changes none of a list's rows or other prices, and no answer that's given without
+    it.
 
 ## Other rules that a user would notice
 - Commission is paid on the whole invoice total, freight included, and isn't rounded.
@@ -64,5 +73,10 @@
   a quantity at all, so it's refused with the message for a badly written one.
 - A ladder or an offer is also refused as too large if one of the larger orders that it tries is.
   So an offer whose suggestions are too large to work out is bad input, and gets no verdict.
-- A list is refused as too large if any order that it covers is, at any price that's listed for it.
+- A list is refused as too large if any order that it covers is, at any price that's listed for it,
+  since `offer` couldn't accept that order.
 - A `--margin` of 100% or more gets the message for a badly written one, as it would on a sheet.
+- So does a `--discount` of 100% or more.
+- A discount that's too deep is bad input. The message names `--discount`, the last row that it's
+  too deep for, and the lowest price that would do there. A price that rounds down to 0 is too deep.
+- An option that's typed twice takes its last value.
