@@ -1,8 +1,8 @@
 // Works out a list for a buyer, whose prices hold from a quantity up.
-import ./invoice { Price }
+import ./invoice { Invoicing, Money, Price, Total }
 import ./numbers { Count, rounded_up }
 import ./offer
-import ./pricing { Deal, Terms }
+import ./pricing { Deal, Share, Terms, whole }
 
 part proofs/price_list
 
@@ -258,4 +258,47 @@ pub proof fn listed_price_is_accepted(
 
   prove raised.is_enough_for(price, quantity)
   prove terms.is_enough_for(price, quantity)
+}
+
+// Whether `fair` is the highest printable amount that's at most the price less the discount.
+pub spec fn is_discounted(
+  invoicing: Invoicing,
+  fair: Total,
+  price: Price,
+  discount: Share,
+) -> Bool {
+  tick = invoice.tick(invoicing.price_places)
+  exact = price.units * (10_000 - discount.units)
+  fair.units % tick == 0 and fair.units * 10_000 <= exact < (fair.units + tick) * 10_000
+}
+
+// Returns the price at the fair. It may round down to 0.
+pub fn discounted(invoicing: Invoicing, price: Price, discount: Share) -> Total {
+  claim is_discounted(invoicing, result, price, discount)
+  claim result <= price
+
+  tick = invoice.tick(invoicing.price_places)
+  units = price.units.mul_div(whole - discount.units, whole, :floor) else never
+  Money.units(units / tick * tick)
+}
+
+// From this quantity up, a price at the fair is below the lowest that earns the minimum margin.
+pub data TooDeep { from: Count, fair: Total, lowest: Price }
+
+// Fails if a price at the fair would miss the minimum margin. `terms` are the sheet's own, and not
+// those that the rows were priced for.
+pub fn check_discount(terms: Terms, rows: [Row], discount: Share) {
+  last = rows.last() else return
+  var next: Row? = none
+  for row in reverse rows {
+    lowest = price_row(terms, row.from, next, last.to)
+    check_price(terms, row.from, row.any_quantity, discount, lowest.any_quantity)
+    check_price(terms, row.from, row.whole_cartons, discount, lowest.whole_cartons)
+    next = lowest
+  }
+}
+
+fn check_price(terms: Terms, from: Count, price: Price, discount: Share, lowest: Price) {
+  fair = discounted(terms.invoicing, price, discount)
+  if fair < lowest { fail TooDeep { from, fair, lowest } }
 }

@@ -19,7 +19,7 @@ pub data Shares { commission: Share, min_margin: Share }
   where commission.units + min_margin.units < whole
 
 // 100% in Percent's units, and a rate of 1 in CnyPerUnit's.
-const whole = 10_000
+pub const whole = 10_000
 const par = 100_000_000
 
 claim whole == Percent(100).units and par == CnyPerUnit(1).units and Money(1).units == Cny(1).units
