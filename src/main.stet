@@ -7,8 +7,8 @@ import ./invoice { Money, Price }
 import ./ladder { TooManyCartons }
 import ./numbers { Count, TooLarge }
 import ./offer { Unprintable }
-import ./price_list { TooLong }
-import ./pricing { Shares, Terms }
+import ./price_list { TooDeep, TooLong }
+import ./pricing { Share, Shares, Terms }
 import ./report
 import ./sheet { Mistake, Sheet }
 
@@ -20,11 +20,15 @@ type Command =
   | list(sheet: cli.File, quantity: List<Text>, ListOptions)  // print a price list for a buyer
 
 data ListOptions {
-  margin: Text?,  // price for this margin, such as 25%, in place of min-margin
+  margin: Text?,    // price for this margin, such as 25%, in place of min-margin
+  discount: Text?,  // also show prices at the fair, with this much off, such as 5%
 }
 
 Command is cli.Cli
-ListOptions is cli.Cli { margin as "--margin PERCENT" }
+
+ListOptions is cli.Cli {
+  margin as "--margin PERCENT", discount as "--discount PERCENT"
+}
 
 const exit_refused: u8 = 1
 const exit_bad_input: u8 = 2
@@ -109,6 +113,11 @@ fn run_offer(costs: Sheet, quantity: Count, price_text: Str) -> Answer {
   }
 }
 
+fn read_share(option: Str, text: Str) -> Share {
+  sheet.parse_share(text)
+    else fail BadInput { message: "{option} must be {sheet.share_form}, not \"{text}\"" }
+}
+
 // Returns the terms with the margin from `--margin` as their minimum.
 fn with_margin(terms: Terms, text: Str) -> Terms {
   claim succeeds
@@ -117,8 +126,7 @@ fn with_margin(terms: Terms, text: Str) -> Terms {
       and asked + terms.shares.commission < 100)
 
   Shares { commission, min_margin } = terms.shares
-  margin = sheet.parse_share(text)
-    else fail BadInput { message: "--margin must be {sheet.share_form}, not \"{text}\"" }
+  margin = read_share("--margin", text)
   if margin < min_margin {
     fail BadInput { message: "--margin can't be below the sheet's min-margin of {min_margin}%" }
   }
@@ -130,7 +138,17 @@ fn with_margin(terms: Terms, text: Str) -> Terms {
   Terms { ..terms, shares: Shares { commission, min_margin: margin } }
 }
 
-fn run_list(costs: Sheet, asked: [Text], margin: Text?) -> Answer {
+fn too_deep(terms: Terms, refusal: TooDeep) -> BadInput {
+  places = terms.invoicing.price_places
+  BadInput {
+    message: "--discount gives a price of {invoice.printed(refusal.fair, places)} from "
+      + "{refusal.from.with_commas()} pieces, but the sheet's min-margin of "
+      + "{terms.shares.min_margin}% needs {invoice.printed(refusal.lowest, places)}. "
+      + "Lower --discount or raise --margin.",
+  }
+}
+
+fn run_list(costs: Sheet, asked: [Text], margin: Text?, discount: Text?) -> Answer {
   // The list is built on this sheet, for the quantities and the margin as they were typed.
   claim before price_list.build(listed, counts) {
     are_asked_for(counts, costs, asked)
@@ -143,21 +161,30 @@ fn run_list(costs: Sheet, asked: [Text], margin: Text?) -> Answer {
   }
 
   claim if succeeds {
-    any price_list.build(_, _) returned rows { report.list(costs, rows) returned result.text }
+    any price_list.build(_, _) returned rows { report.list(costs, rows, _) returned result.text }
   }
 
   claim (fails TooLong) == (price_list.build failed TooLong {})
 
   quantities = read_quantities(costs, asked)
   terms = if margin is some(text) { with_margin(costs.terms, text) } else { costs.terms }
-  Answer { text: report.list(costs, price_list.build(terms, quantities)) }
+  off: Share? = if discount is some(text) { read_share("--discount", text) } else { none }
+  rows = price_list.build(terms, quantities)
+  if off is some(share) {
+    price_list.check_discount(costs.terms, rows, share) catch TooDeep(refusal) {
+      fail too_deep(costs.terms, refusal)
+    }
+  }
+
+  Answer { text: report.list(costs, rows, off) }
 }
 
 fn run(command: Command) -> Answer {
   match command {
     :ladder(file, quantities) => run_ladder(read_sheet(file), quantities)
     :offer(file, quantity, price) => run_offer(read_sheet(file), read_quantity(quantity), price)
-    :list(file, quantities, options) => run_list(read_sheet(file), quantities, options.margin)
+    :list(file, quantities, options) =>
+      run_list(read_sheet(file), quantities, options.margin, options.discount)
   }
 }
 

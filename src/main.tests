@@ -433,11 +433,160 @@ test "a list's margin is at least the minimum, and leaves something for the cost
   })
 }
 
-test "only a list takes a margin" with scenarios {
+test "a list with prices at the fair" with scenarios {
+  expected = """
+    18L resin shirt button, in USD a piece
+    Packed 20,000 to a carton. Prices include freight.
+
+      From       To  Any quantity  At the fair  Whole cartons  At the fair
+    10,000   19,999        0.0183       0.0173              -            -
+    20,000   49,999        0.0162       0.0153         0.0115       0.0109
+    50,000  120,000        0.0113       0.0107         0.0102       0.0096
+
+    Order at the fair for 5% off.
+    Totals are rounded half-up to 2 decimals. For other quantities, please ask.
+
+    """
+  with_tool(() => {
+    expect run_command("list buttons 10000 20000 50000 --margin 25% --discount 5%")
+      == CommandResult { stdout: expected }
+  })
+}
+
+test "a discount is shown without its trailing zeros" with scenarios {
+  expected = """
+    #3 nylon zipper, 18 cm, in EUR a piece
+    Packed 5,000 to a carton. Prices include freight.
+
+       From       To  Any quantity  At the fair  Whole cartons  At the fair
+      5,000   11,999         0.112        0.109          0.086        0.083
+     12,000   19,999         0.080        0.078          0.072        0.070
+     20,000   99,999         0.067        0.065          0.062        0.060
+    100,000  200,000         0.056        0.054          0.055        0.053
+
+    Order at the fair for 2.5% off.
+    Totals are rounded down to 0 decimals. For other quantities, please ask.
+
+    """
+  with_tool(() => {
+    write_file("zippers", zippers_file)
+    expect run_command("list zippers --discount 2.50% --margin 30%")
+      == CommandResult { stdout: expected }
+  })
+}
+
+test "a discount on whole prices" with scenarios {
+  expected = """
+    18L resin shirt button, in VND a piece
+    Packed 20,000 to a carton. Prices include freight.
+
+      From      To  Any quantity  At the fair  Whole cartons  At the fair
+     1,000  19,999         4,343        3,908              -            -
+    20,000  20,000           504          453            357          321
+    20,001  80,000           504          453            326          293
+
+    Order at the fair for 10% off.
+    Totals are rounded half-even to 1 decimal. For other quantities, please ask.
+
+    """
+  with_tool(() => {
+    write_file("dong", buttons_in_dong())
+    expect run_command("list dong 1000 20000 20001 --margin 40% --discount 10%")
+      == CommandResult { stdout: expected }
+  })
+}
+
+test "rows aren't joined for having the same prices at the fair" with scenarios {
+  expected = """
+    18L resin shirt button, in USD a piece
+    Packed 20,000 to a carton. Prices include freight.
+
+         From          To  Any quantity  At the fair  Whole cartons  At the fair
+      200,000     999,999        0.0091       0.0087         0.0087       0.0083
+    1,000,000   4,999,999        0.0086       0.0082         0.0086       0.0082
+    5,000,000  10,000,000        0.0086       0.0082         0.0085       0.0082
+
+    Order at the fair for 3.5% off.
+    Totals are rounded half-up to 2 decimals. For other quantities, please ask.
+
+    """
+  with_tool(() => {
+    expect run_command(
+      "list buttons 200,000 1,000,000 2,000,000 5,000,000 --margin 30% --discount 3.5%"
+    ) == CommandResult { stdout: expected }
+  })
+}
+
+test "a discount of 0% still has its columns and its line" with scenarios {
+  expected = """
+    18L resin shirt button, in USD a piece
+    Packed 20,000 to a carton. Prices include freight.
+
+      From       To  Any quantity  At the fair  Whole cartons  At the fair
+    20,000   79,999        0.0152       0.0152         0.0108       0.0108
+    80,000  160,000        0.0093       0.0093         0.0085       0.0085
+
+    Order at the fair for 0% off.
+    Totals are rounded half-up to 2 decimals. For other quantities, please ask.
+
+    """
+  with_tool(() => {
+    expect run_command("list buttons 20000 80000 --margin 20% --discount 0%")
+      == CommandResult { stdout: expected }
+  })
+}
+
+test "a discount is written as a margin is" with scenarios {
+  discount = each("5", "2.125%", "0.05", "", "%", "-5%", "+5%", "1e1%", "2,5%", "100%")
+  with_tool(() => {
+    expect run_command("list buttons 20000 --margin 25% --discount={discount}")
+      == bad_input("--discount must be from 0% to 99.99%, with its % sign, not \"{discount}\"")
+  })
+}
+
+fn discount_refused(from: Str, fair: Str, lowest: Str) -> CommandResult {
+  bad_input(
+    "--discount gives a price of {fair} from {from} pieces, but the sheet's min-margin of "
+      + "15.00% needs {lowest}. Lower --discount or raise --margin."
+  )
+}
+
+test "a list isn't printed if we'd refuse an order at one of its prices at the fair"
+    with scenarios {
+  with_tool(() => {
+    expect run_command("offer buttons 50000 0.0095").exit_code == 1
+    expect run_command("list buttons 10000 20000 50000 --discount 5%")
+      == discount_refused("50,000", "0.0095", "0.0100")
+    expect run_command("list buttons 20000 --margin 25% --discount 99.99%")
+      == discount_refused("20,000", "0.0000", "0.0143")
+    expect run_command("list buttons 20000 --discount 0%").exit_code == 0
+  })
+}
+
+test "a price at the fair may be our very lowest" with scenarios {
+  with_tool(() => {
+    expect run_command("list buttons 20000 --margin 25% --discount 11.72%").stdout
+      .contains("0.0162       0.0143         0.0115       0.0101\n")
+    expect run_command("list buttons 20000 --margin 25% --discount 11.73%")
+      == discount_refused("20,000", "0.0142", "0.0143")
+  })
+}
+
+test "an option that's typed twice takes its last value" with scenarios {
+  with_tool(() => {
+    result =
+      run_command("list buttons 20000 --margin 20% --discount 50% --margin 25% --discount 5%")
+    expect result.exit_code == 0
+    expect result == run_command("list buttons 20000 --margin 25% --discount 5%")
+  })
+}
+
+test "only a list takes a margin or a discount" with scenarios {
+  option = each("--margin", "--discount")
   command = each("ladder buttons 20000", "offer buttons 20000 0.011")
   with_tool(() => {
-    expect run_command("{command} --margin 25%")
-      == bad_input("unknown option --margin (see --help)")
+    expect run_command("{command} {option} 25%")
+      == bad_input("unknown option {option} (see --help)")
   })
 }
 

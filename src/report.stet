@@ -2,12 +2,12 @@
 import printf
 import unicode
 import ./figures { shows }
-import ./invoice { Money, Places }
+import ./invoice { Money, Places, Price }
 import ./ladder { Collapse, Rung }
 import ./numbers { Cost }
 import ./offer { Verdict }
 import ./price_list { Row }
-import ./pricing { Deal, Percent, Rate }
+import ./pricing { Deal, Percent, Rate, Share }
 import ./sheet { Sheet }
 
 fn rate_text(rate: Rate) -> Text { rate.text().without_trailing_zeros() }
@@ -217,14 +217,45 @@ fn list_row(sheet: Sheet, row: Row) -> List<Text> {
   ]
 }
 
+fn fair_text(sheet: Sheet, price: Price, discount: Share) -> Text {
+  invoicing = sheet.terms.invoicing
+  invoice.printed(price_list.discounted(invoicing, price, discount), invoicing.price_places)
+}
+
+// A list's row, with the price at the fair to the right of each price.
+fn fair_row(sheet: Sheet, row: Row, discount: Share) -> List<Text> {
+  var cells = list_row(sheet, row)
+  has_whole_cartons = row.has_multiple_of(sheet.terms.carton.pieces)
+  cells.insert(3, fair_text(sheet, row.any_quantity, discount))
+  cells.push(if has_whole_cartons { fair_text(sheet, row.whole_cartons, discount) } else { "-" })
+  cells
+}
+
+fn list_table(sheet: Sheet, rows: [Row], discount: Share?) -> Text {
+  var cells = List<List<Text>>()
+  if discount is some(share) {
+    cells.push(["From", "To", "Any quantity", "At the fair", "Whole cartons", "At the fair"])
+    for row in rows { cells.push(fair_row(sheet, row, share)) }
+  } else {
+    cells.push(["From", "To", "Any quantity", "Whole cartons"])
+    for row in rows { cells.push(list_row(sheet, row)) }
+  }
+
+  aligned(cells)
+}
+
+fn fair_line(discount: Share?) -> Text {
+  share = discount else return ""
+  "Order at the fair for {share.text().without_trailing_zeros()}% off.\n"
+}
+
 // This is handed to the buyer, so it mustn't show our costs, shares or exchange rates.
-pub fn list(sheet: Sheet, rows: [Row]) -> Text {
-  var cells: List<List<Text>> = [["From", "To", "Any quantity", "Whole cartons"]]
-  for row in rows { cells.push(list_row(sheet, row)) }
+pub fn list(sheet: Sheet, rows: [Row], discount: Share?) -> Text {
   invoicing = sheet.terms.invoicing
   decimals = invoicing.total_places.with_noun("decimal", "decimals")
   title(sheet)
     + "Packed {sheet.terms.carton.pieces.with_commas()} to a carton. Prices include freight.\n\n"
-    + "{aligned(cells)}\nTotals are rounded {invoicing.rounding.word} to {decimals}. "
+    + "{list_table(sheet, rows, discount)}\n{fair_line(discount)}"
+    + "Totals are rounded {invoicing.rounding.word} to {decimals}. "
     + "For other quantities, please ask.\n"
 }

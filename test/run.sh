@@ -128,3 +128,6 @@ expect_text err 'no such file or folder'
 expect_exit 0 "$PROGRAM" --help
 expect_text out usage
 expect_text out 'list SHEET [QUANTITY...]'
+
+expect_exit 0 "$PROGRAM" list --help
+expect_text out '--discount PERCENT'
