@@ -4,6 +4,7 @@ import os
 import random
 import re
 import subprocess
+from bisect import bisect_left
 from collections import Counter
 from copy import copy
 from fractions import Fraction as F
@@ -285,23 +286,68 @@ def check_list(sheet, asked, *options):
     expected = list_rows(sheet, sorted(set(asked or sheet.ladder)))
     code, output, rows = run("list", "sheet", *map(count_text, asked), *options)
     expect((code, rows) == (0, expected), output, expected)
+    check_list_words(sheet, output, rows, "From To Any quantity Whole cartons")
 
+
+def check_list_words(sheet, output, rows, *own_lines):
     settings = sheet.settings
     decimals = "1 decimal" if sheet["total-decimals"] == 1 else f"{settings['total-decimals']} decimals"
     words = [f"{settings['item']}, in {settings['currency']} a piece",
              f"Packed {sheet.pieces:,} to a carton. Prices include freight.",
-             "From To Any quantity Whole cartons",
+             *own_lines,
              f"Totals are rounded {settings['total-rounding']} to {decimals}. For other quantities, please ask."]
     lines = [" ".join(line.split()) for line in output.splitlines() if line]
     expect(lines[:3] + lines[3 + len(rows):] == words, output, words)
 
 
-def check_list_with_margin(sheet):
+def percent_text(hundredths):
+    return f"{hundredths // 100}.{hundredths % 100:02}%"
+
+
+def with_some_margin(sheet):
     hundredths = rng.randrange(int(sheet["min-margin"] * 10000), int((1 - sheet["commission"]) * 10000))
-    margin = f"{hundredths // 100}.{hundredths % 100:02}%"
     raised = copy(sheet)
-    raised.settings = {**sheet.settings, "min-margin": margin}
-    check_list(raised, [some_quantity(sheet) for _ in range(5)], "--margin", margin)
+    raised.settings = {**sheet.settings, "min-margin": percent_text(hundredths)}
+    return raised
+
+
+def check_list_with_margin(sheet):
+    raised = with_some_margin(sheet)
+    check_list(raised, [some_quantity(sheet) for _ in range(5)], "--margin", raised.settings["min-margin"])
+
+
+def fair_rows(sheet, rows, hundredths):
+    def less(price):
+        return None if price is None else floor(price * (1 - F(hundredths, 10000)) / sheet.tick) * sheet.tick
+
+    return [[start, to, loose, less(loose), whole, less(whole)] for start, to, loose, whole in rows]
+
+
+def is_too_deep(sheet, rows):
+    """Whether a buyer could order at a price at the fair, and leave us short of the minimum margin."""
+    return any(not sheet.is_enough(n, price)
+               for start, _, _, loose, _, whole in rows
+               for price, unit in [(loose, 1), (whole, sheet.pieces)] if price is not None
+               for n in range(start, rows[-1][1] + 1) if n % unit == 0)
+
+
+def check_list_with_discount(sheet):
+    """Tries the deepest discount that keeps the minimum margin, the next one, and one on each side."""
+    raised = with_some_margin(sheet)
+    asked = [some_quantity(sheet) for _ in range(4)]
+    listed = list_rows(raised, sorted(set(asked)))
+    too_deep = bisect_left(range(10000), True, key=lambda off: is_too_deep(sheet, fair_rows(sheet, listed, off)))
+    for off in (rng.randrange(too_deep), too_deep - 1, too_deep, rng.randint(too_deep, 10000)):
+        code, output, rows = run("list", "sheet", *asked, "--margin", raised.settings["min-margin"],
+                                 "--discount", percent_text(off))
+        if off >= too_deep:
+            refusal = "quote-guard: --discount " + ("gives a price of" if off < 10000 else "must be")
+            expect((code, rows) == (2, []) and output.startswith(refusal), output, refusal)
+        else:
+            expected = fair_rows(sheet, listed, off)
+            expect((code, rows) == (0, expected), output, expected)
+            check_list_words(sheet, output, rows, "From To Any quantity At the fair Whole cartons At the fair",
+                             f"Order at the fair for {off / 100:g}% off.")
 
 
 for draw in (round_figures, any_figures):
@@ -323,9 +369,12 @@ for draw in (round_figures, any_figures):
         sheet = Sheet({**settings, "carton-pieces": pick("1 2 7 12 25")}, bands)
         check_list(sheet, [])
         check_list_with_margin(sheet)
+        check_list_with_discount(sheet)
 
         # With just the goods to pay for and a whole total, it's the rounding that sets the price.
         bare = dict.fromkeys(["carton-cost", "order-cost", "freight-minimum", "total-decimals"], "0")
-        check_list(Sheet({**sheet.settings, **bare}, [("0", "0", "")]), [])
+        goods_only = Sheet({**sheet.settings, **bare}, [("0", "0", "")])
+        check_list(goods_only, [])
+        check_list_with_discount(goods_only)
 
     assert len(seen) == 3, f"the lists from {draw.__name__} missed a kind of case: {seen}"

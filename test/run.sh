@@ -21,6 +21,11 @@ in_time() (
   "$@"
 )
 
+in_twice_the_time() (
+  ulimit -t 20
+  "$@"
+)
+
 expect_text() {
   grep -qF -- "$2" "$1" || { echo "expected '$2' in $1, but got: $(cat "$1")"; exit 1; }
 }
@@ -121,6 +126,11 @@ END
 } > many
 expect_exit 0 in_time "$PROGRAM" list many
 expect_text out ' 500  100,000,000        1.0893         1.0893'
+
+# A discount has every piece tried again, for the minimum margin, so it gets twice the time here.
+# `stet test` gives this script a draft build, which takes over three times as long as a real one.
+expect_exit 0 in_twice_the_time "$PROGRAM" list many --margin 25% --discount 5%
+expect_text out ' 500  100,000,000        1.2449       1.1826         1.2449       1.1826'
 
 expect_exit 2 "$PROGRAM" ladder missing
 expect_text err 'no such file or folder'
