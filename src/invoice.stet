@@ -56,6 +56,17 @@ pub proof fn total_is_unique(invoicing: Invoicing, amount: Int, a: Total, b: Tot
   claim a == b
 }
 
+// A smaller amount has a total too, since it can't be too large.
+pub spec fn lower_total(invoicing: Invoicing, amount: Int, higher: Int, total: Total) -> Total {
+  require 0 <= amount <= higher, invoicing.rounds_to(higher, total.units)
+  claim invoicing.rounds_to(amount, result.units)
+
+  below = amount / tick(invoicing.total_places) * tick(invoicing.total_places)
+  Money.units(
+    if invoicing.rounds_to(amount, below) { below } else { below + tick(invoicing.total_places) }
+  )
+}
+
 // Returns the least amount that rounds to `total`, which is a whole number of ticks.
 fn Invoicing.least_amount_for(self, total: Count) -> Int {
   step = tick(@total_places)

@@ -164,6 +164,18 @@ fn run_list(costs: Sheet, asked: [Text], margin: Text?, discount: Text?) -> Answ
     any price_list.build(_, _) returned rows { report.list(costs, rows, _) returned result.text }
   }
 
+  // Prices at the fair are for the discount as it was typed, and keep the sheet's own margin.
+  claim before report.list(_, rows, shown) {
+    if discount is some(text) {
+      shown is some(share)
+        and sheet.spells_share(text.bytes, share)
+        and price_list.have_room(costs.terms, rows, share)
+    } else {
+      shown is none
+    }
+  }
+
+  claim before price_list.check_discount(checked, _, _) { checked == costs.terms }
   claim (fails TooLong) == (price_list.build failed TooLong {})
 
   quantities = read_quantities(costs, asked)

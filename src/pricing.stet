@@ -135,6 +135,23 @@ pub proof fn price_is_enough(terms: Terms, enough: Deal) {
   }
 }
 
+// No printable price that's enough for a quantity is below our quote for it.
+pub proof fn quote_is_least(terms: Terms, quote: Deal, price: Price) {
+  require terms.is_quote(quote), terms.invoicing.can_print(price)
+  require terms.is_enough_for(price, quote.quantity)
+  claim price >= quote.price
+
+  if price < quote.price {
+    total = invoice.lower_total(
+      terms.invoicing,
+      price.units * quote.quantity,
+      quote.price.units * quote.quantity,
+      quote.total,
+    )
+    prove terms.adds_up(Deal { ..quote, price, total })
+  }
+}
+
 fn Terms.cost(self, quantity: Count, shipment: Shipment) -> PositiveCost {
   goods = times(@piece_cost.units, quantity)
   packing = times(@carton_cost.units, shipment.cartons)

@@ -217,13 +217,29 @@ fn list_row(sheet: Sheet, row: Row) -> List<Text> {
   ]
 }
 
+spec fn shows_fair(cell: Text, sheet: Sheet, price: Price, discount: Share) -> Bool {
+  invoicing = sheet.terms.invoicing
+  shows_money(cell, price_list.discounted(invoicing, price, discount), invoicing.price_places)
+}
+
 fn fair_text(sheet: Sheet, price: Price, discount: Share) -> Text {
+  claim shows_fair(result, sheet, price, discount)
+
   invoicing = sheet.terms.invoicing
   invoice.printed(price_list.discounted(invoicing, price, discount), invoicing.price_places)
 }
 
 // A list's row, with the price at the fair to the right of each price.
 fn fair_row(sheet: Sheet, row: Row, discount: Share) -> List<Text> {
+  claim result is [from, to, any_quantity, any_at_fair, whole_cartons, whole_at_fair]
+    and list_row(sheet, row) == [from, to, any_quantity, whole_cartons]
+    and shows_fair(any_at_fair, sheet, row.any_quantity, discount)
+    and if not price_list.covers_none(row.from, row.to, sheet.terms.carton.pieces) {
+      shows_fair(whole_at_fair, sheet, row.whole_cartons, discount)
+    } else {
+      whole_at_fair == "-"
+    }
+
   var cells = list_row(sheet, row)
   has_whole_cartons = row.has_multiple_of(sheet.terms.carton.pieces)
   cells.insert(3, fair_text(sheet, row.any_quantity, discount))
