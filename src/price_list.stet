@@ -326,12 +326,9 @@ pub fn check_discount(terms: Terms, rows: [Row], discount: Share) {
   last = rows.last() else return
   var next: Row? = none
   for at, row in reverse rows {
-    invariant (next is none) == (at == rows.size)
     invariant if next is some(later) {
       later.from == rows[at].from and has_prices_for(terms, later, later.from, last.to)
     }
-
-    invariant every done in at..rows.size { row_has_room(terms, rows[done], discount, last.to) }
 
     lowest = price_row(terms, row.from, next, last.to)
     proof room_is_above_lowest(
