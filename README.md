@@ -81,7 +81,29 @@ To leave room to bargain, add `--margin 25%`, which prices the list for that mar
 with the commission.
 
 A list may end at up to 100,000,000 pieces and up to 2,000,000 cartons, and is bad input past
-either. The longest takes about two seconds.
+either. The longest takes about two seconds, or twice that with a discount.
+
+## A discount at the fair
+
+    $ tmp/quote-guard list examples/buttons.quote 10000 20000 50000 --margin 25% --discount 5%
+    18L resin shirt button, in USD a piece
+    Packed 20,000 to a carton. Prices include freight.
+
+      From       To  Any quantity  At the fair  Whole cartons  At the fair
+    10,000   19,999        0.0183       0.0173              -            -
+    20,000   49,999        0.0162       0.0153         0.0115       0.0109
+    50,000  120,000        0.0113       0.0107         0.0102       0.0096
+
+    Order at the fair for 5% off.
+    Totals are rounded half-up to 2 decimals. For other quantities, please ask.
+
+A price under `At the fair` is the one to its left less the discount, rounded down to the sheet's
+price decimals, and is for the same quantities. The rows and the other prices are as they'd be
+without the option. Only `list` takes it, and it is written as a margin is, from 0% to 99.99%.
+
+A price at the fair still has to earn `min-margin`. If one wouldn't, the list is bad input, and the
+message gives that price and the lowest that would do. Without `--margin`, a list's prices are
+already the lowest, so any discount above 0% needs a `--margin` that leaves room for it.
 
 ## Exit codes
 
@@ -153,7 +175,7 @@ These hold whenever the program gives an answer.
 - After a refusal, the nearest acceptable round quantity on each side is suggested, in pieces and
   in whole cartons, if there's one nearby. Quantities that aren't round aren't tried.
 
-**Price lists**
+**Price lists,** before any discount
 - Every listed price is printable, and earns the list's margin at the worst rate on every quantity
   that its column covers, from its row's `From` to the end of the list. No lower printable price
   earns it on them all. Any verdict that `offer` gives on such an order is to accept it.
@@ -164,13 +186,24 @@ These hold whenever the program gives an answer.
 - The list's margin is the sheet's, or else the one typed after `--margin`, which changes no other
   term. Once that's read, it's refused exactly when it's below `min-margin`, or reaches 100% with
   the commission.
-- Once its quantities and margin are read, a list is refused for its length exactly when it would
+- Once its quantities and options are read, a list is refused for its length exactly when it would
   end past either limit. Nothing is priced first.
+
+**Prices at the fair**
+- Each is the price to its left less the discount that was typed, rounded down. It's printable,
+  above 0, and never above that price.
+- Each earns the sheet's `min-margin` at the worst rate on every quantity that its column covers,
+  from its row's `From` to the end of the list. Any verdict that `offer` gives on such an order is
+  to accept it.
+- The check on a discount only finds it too deep if one of those prices is below the lowest that
+  earns `min-margin` on its quantities.
+- The discount plays no part in choosing the rows or the other prices.
 
 **Printing**
 - The quantities, prices, total and margins in a table's row spell the figures that were worked out
   for it. A margin is the true one, rounded down to 0.01%.
-- A list's row shows `-` exactly when none of its quantities fills its cartons.
+- A list's row shows `-` for whole cartons, at the fair too, exactly when none of its quantities
+  fills its cartons.
 
 It's also proved that an everyday quantity can always be priced: up to 100 million pieces, at least
 100 to a carton, in a currency that's worth at least 1 CNY. So it leaves out the yen and the dong.
@@ -182,6 +215,8 @@ one price, and not about the searches of a whole ladder, offer or list.
 - That a well-written sheet or figure is accepted, that a ladder, an offer or a list isn't refused
   as too large for 64 bits without need, and that the program doesn't crash.
 - That a list is refused if an order that it covers would be too large for `offer`.
+- That a list without `--discount` has no columns or line for the fair, and that the line gives the
+  right discount when there is one.
 - That a list prints nothing about our costs or margin, and how long it takes.
 - That the limit on a ladder's cartons doesn't stop an offer, or stop a sheet from being read.
 - That a sheet is refused if two freight bands start at the same weight, or if a line has a line
