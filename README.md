@@ -178,7 +178,7 @@ These hold whenever the program gives an answer.
 **Price lists,** before any discount
 - Every listed price is printable, and earns the list's margin at the worst rate on every quantity
   that its column covers, from its row's `From` to the end of the list. No lower printable price
-  earns it on them all. Any verdict that `offer` gives on such an order is to accept it.
+  earns it on them all. `offer` never turns down a listed price on one of those quantities.
 - Every quantity from the smallest asked for to the end of the list is in exactly one row, and each
   row starts at one that was asked for.
 - Prices never rise down the list, and neighboring rows are joined exactly when both of their
@@ -190,13 +190,11 @@ These hold whenever the program gives an answer.
   end past either limit. Nothing is priced first.
 
 **Prices at the fair**
-- Each is the price to its left less the discount that was typed, rounded down. It's printable,
-  above 0, and never above that price.
+- Each is the price to its left less the discount, rounded down. It's printable, above 0, and never
+  above that price.
 - Each earns the sheet's `min-margin` at the worst rate on every quantity that its column covers,
-  from its row's `From` to the end of the list. Any verdict that `offer` gives on such an order is
-  to accept it.
-- The check on a discount only finds it too deep if one of those prices is below the lowest that
-  earns `min-margin` on its quantities.
+  from its row's `From` to the end of the list. `offer` never turns it down on one of those.
+- A discount is only found too deep if one of those prices would miss `min-margin`.
 - The discount plays no part in choosing the rows or the other prices.
 
 **Printing**
@@ -215,6 +213,7 @@ one price, and not about the searches of a whole ladder, offer or list.
 - That a well-written sheet or figure is accepted, that a ladder, an offer or a list isn't refused
   as too large for 64 bits without need, and that the program doesn't crash.
 - That a list is refused if an order that it covers would be too large for `offer`.
+- That a list is printed when its discount isn't too deep.
 - That a list without `--discount` has no columns or line for the fair, and that the line gives the
   right discount when there is one.
 - That a list prints nothing about our costs or margin, and how long it takes.
@@ -224,8 +223,9 @@ one price, and not about the searches of a whole ladder, offer or list.
 - How the settings' names are spelled, and the messages for bad input.
 - The outer layer of src/main.stet: splitting the command line, handing the file's text and the
   arguments to the proved code, writing the answer out, and exiting with its code.
-- Putting the report together: which rows go in which table and under which headings, and the
-  sentences around them, including the one with `ACCEPT` or `REFUSE` and the lowest price.
+- Putting the report together: which rows go in which table and under which headings, handing the
+  typed discount to each row, and the sentences around the tables, including the one with `ACCEPT`
+  or `REFUSE` and the lowest price.
 - The cells for cartons, weight, freight, cost and the number of collapses, and the commas and
   trailing zeros in amounts.
 - That there are no more suggestions than the nearest ones, and that they're in order.
