@@ -47,3 +47,36 @@ The owner has already settled these gaps, which are still as they were:
 - It leaves out smaller orders. The buttons' price for 20,000 earns -32.79% on 10,000.
 - A huge order in dong is bad input. With buttons at a rate of 0.00028, that's so for
   `list 1 10,000,000` and for `offer 10,000,000,000 100`.
+
+## 2027-01-08, second review, of 57e97fd
+
+No new bug was found. The code hasn't changed, so the bug in `--help` above is still there. The
+first review compared lists with a model, so this one looked mostly at ladders and offers.
+
+**Tried,** on the built program:
+- 2,000 ladders and 4,000 offers on random sheets, against a fresh model in exact fractions. The
+  exit code and every byte of the output agreed, including suggestions, headings and sentences.
+  The sheets had shuffled lines, bands that rise as well as fall, and round rates such as 10 or 100.
+- Each of Unicode's line breaks in a comment and around a band, unusual spaces in a band, and
+  terminal escapes in names and arguments. None hid a band or reached the terminal.
+- Missing, extra and swapped arguments, and arguments and file names that aren't UTF-8.
+- A sheet's writer and the output's reader that each stall for two minutes, a non-blocking or closed
+  pipe, a full or closed standard error, and signals during a long list. No output was cut short
+  without a failing exit code.
+- Sheets with a million rungs, list quantities or freight bands. The slowest took 1.5 s.
+- Two named gaps, on the sample sheets. No offer that was tried got "No round quantity" where
+  another nearby quantity would do. The zippers' `Needs` held on every piece of eight ladders.
+
+### For the owner to decide
+Each follows the rules as they're written, but could cost money or a sale.
+1. **A carton's sides in inches or meters can underprice, with no warning.** With the zippers' own
+   carton in inches, `carton-cm = 22 17.3 16.5`, `ladder 100000` quotes 0.041 and not 0.043,
+   which shows 13.33% and earns 8.19%. Nothing questions a carton of 16.4 kg in about 6 liters.
+2. **An offer can be refused over freight that a forwarder may not charge.** NOTES.md says that a
+   shipment is never declared heavier to reach a cheaper band, though air freight is often billed
+   that way. 15,000 zippers are charged 1,980 CNY for 63 kg, where 71 kg would cost 1,562. So
+   `offer 15000 0.053` is refused at 7.63%, and would earn 14.59%. README.md doesn't mention this.
+3. **A price at the fair can give away more than the list says,** since it's rounded down, as the
+   ticket asks. On the zippers, `list --margin 17% --discount 5%` turns 0.046 into 0.043, which is
+   6.5% off. With `price-decimals = 2`, `list 5000 100000 --margin 40% --discount 1%` turns 0.07
+   into 0.06, which is 14% off. The minimum margin is still kept.
