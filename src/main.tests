@@ -194,6 +194,18 @@ test "a band in neither form is bad input for both commands" with scenarios {
   })
 }
 
+const rates_form = "exchange-rates must be one or two rates above 0, with up to 8 decimals, "
+  + "as in 6.90 7.30. A rate is for one unit, not 100, and can't be above 50"
+
+test "a rate above 50 is bad input for every command" with scenarios {
+  rates = each("690 730", "690", "50.00000001 6.90", "6.90 50.00000001", "690000000000000")
+  command = each("ladder bank", "offer bank 20000 0.0101", "list bank 20000")
+  with_tool(() => {
+    write_file("bank", buttons().replace("6.90 7.30", rates))
+    expect run_command(command) == bad_input("bank:25: {rates_form}")
+  })
+}
+
 fn too_many_cartons(quantity: Str) -> CommandResult {
   bad_input(
     "{quantity} pieces is too large for a ladder, which takes up to 1,000,000 cartons. "

@@ -47,6 +47,7 @@ test "every setting goes to its own place" {
 expect parse("\u{feff}" + buttons().replace("\n", "\r\n")) == parse(buttons())
 expect parse(with_line("exchange-rates = 7.30 6.90")) == parse(buttons())
 expect parse(with_line("exchange-rates = 7")).terms.rates == Rates { worst: 7, best: 7 }
+expect parse(with_line("exchange-rates = 7.55 50")).terms.rates == Rates { worst: 7.55, best: 50 }
 expect parse(with_line("item = #5 尼龙拉链")).item == "#5 尼龙拉链"
 expect parse(with_line("freight-band = 0 42 flat 15.5")).terms.tariff.bands[0].flat == 15.5
 expect parse(with_line("freight-band = 0 42\tflat  0")) == parse(buttons())
