@@ -253,6 +253,9 @@ pub fn parse(text: Str) -> Sheet {
     }
   }
 
+  // No rate is above 50. Every command works from the sheet that's read here.
+  claim if succeeds { result.terms.rates.worst <= 50 and result.terms.rates.best <= 50 }
+
   Entries.from_text(text).sheet()
 }
 
