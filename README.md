@@ -127,10 +127,14 @@ sign or exponent, both here and on the command line.
 | `freight-band` | A band's first kg and its CNY a kg on the whole shipment, as in `71 22`. Any flat charge follows the word `flat`, as in `0 30 flat 90`. Repeat it for each band, with one from 0 |
 | `freight-minimum` | The least that a shipment costs, in CNY |
 | `commission`, `min-margin` | Shares of the invoice total, such as `3%` |
-| `exchange-rates` | The lowest and highest CNY for one unit of the buyer's currency |
+| `exchange-rates` | The lowest and highest CNY for one unit of the buyer's currency, each up to 50 |
 | `price-decimals`, `total-decimals` | How many decimals the invoice prints, from 0 to 6 |
 | `total-rounding` | `half-up`, `half-even`, `up` or `down` |
 | `ladder` | The quantities to quote |
+
+A rate is for one unit, but banks often quote for 100, so a sheet with either rate above 50 is bad
+input. That can't catch the slip in a small currency such as the yen, where 100 units are worth less
+than 50 CNY.
 
 A band has just those two forms. Three bare figures are refused, since they may be a slip such as
 `1 000 27.5`, so add the word `flat` to an older sheet that has a flat charge.
@@ -148,6 +152,7 @@ These hold whenever the program gives an answer.
   digit. No line is ignored but blanks and comments, and no setting or freight band is made up.
 - A band has a flat charge only where its line says `flat`, and it's exactly the figure written
   there. A sheet with a band in any other form than the two above is refused.
+- A sheet with a rate above 50 is refused.
 - A quantity or a price on the command line is read as the number that its digits spell.
 
 **Prices.** We quote a price on each rung, under `Needs`, and as an offer's lowest price.

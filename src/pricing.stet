@@ -6,9 +6,10 @@ import ./numbers { Cny, Cost, Count, TooLarge, plus, times }
 pub type Percent = Decimal(2)
 pub type Share = Percent where 0 <= it < 100
 
-// What one unit of the buyer's currency brings in.
+// What one unit of the buyer's currency brings in. A figure above 50 is likely to be a bank's quote
+// for 100 units.
 pub type CnyPerUnit = Decimal(8)
-pub type Rate = CnyPerUnit where it > 0
+pub type Rate = CnyPerUnit where 0 < it <= 50
 pub type PositiveCost = Cny where it > 0
 
 // Costs are in CNY and the buyer pays in another currency, so the lowest rate is the worst.

@@ -15,6 +15,9 @@ pub data Mistake { line: Int?, message: Text }
 const band_forms = "a first kg and CNY a kg, with up to 3 decimals, and then any flat charge, "
   + `as in "freight-band = 71 22" or "freight-band = 0 30 flat 90"`
 
+const rates_form = "one or two rates above 0, with up to 8 decimals, as in 6.90 7.30. "
+  + "A rate is for one unit, not 100, and can't be above 50"
+
 pub const share_form = "from 0% to 99.99%, with its % sign"
 
 table Setting     | expected: Str {
@@ -32,7 +35,7 @@ table Setting     | expected: Str {
   freight_minimum | "an amount of CNY from 0 up, with up to 6 decimals"
   commission      | share_form
   min_margin      | share_form
-  exchange_rates  | "one or two rates above 0, with up to 8 decimals, as in 6.90 7.30"
+  exchange_rates  | rates_form
   price_decimals  | "a whole number from 0 to 6"
   total_decimals  | "a whole number from 0 to 6"
   total_rounding  | "half-up, half-even, up or down"
@@ -254,7 +257,9 @@ pub fn parse(text: Str) -> Sheet {
   }
 
   // No rate is above 50. Every command works from the sheet that's read here.
-  claim if succeeds { result.terms.rates.worst <= 50 and result.terms.rates.best <= 50 }
+  claim if succeeds {
+    result.terms.rates.worst <= 50 and result.terms.rates.best <= 50
+  }
 
   Entries.from_text(text).sheet()
 }

@@ -9,7 +9,7 @@ from collections import Counter
 from copy import copy
 from fractions import Fraction as F
 from functools import cache
-from math import ceil, floor
+from math import ceil, floor, inf
 
 ROUNDINGS = {"half-up": lambda x: floor(x + F(1, 2)), "half-even": round, "up": ceil, "down": floor}
 rng = random.Random(1)
@@ -41,13 +41,13 @@ def round_figures():
     return settings, bands
 
 
-def figure(whole_digits, decimals, least=0):
+def figure(whole_digits, decimals, least=0, most=inf):
     """Returns random digits, up to this many on each side of the point, in any form that's allowed."""
     while True:
         whole = "".join(rng.choices("0123456789", k=rng.randint(0, whole_digits)))
         fraction = "".join(rng.choices("0123456789", k=rng.randint(0, decimals)))
         text = f"{whole}.{fraction}{rng.choice(['', '', '0' * 20])}" if rng.randrange(4) else whole
-        if text.strip(".") and F(text) >= least:
+        if text.strip(".") and least <= F(text) <= most:
             return text
 
 
@@ -77,7 +77,7 @@ def any_figures():
         "cm3-per-kg": count_text(rng.randint(1, 10 ** rng.randint(1, 4))),
         "weight-step-kg": positive(1, 3), "freight-minimum": figure(3, 6),
         "commission": f"{commission}%", "min-margin": f"{min_margin}%",
-        "exchange-rates": "\t".join(figure(2, 8, least=F(1, 1000)) for _ in range(rng.randint(1, 2))),
+        "exchange-rates": "\t".join(figure(2, 8, least=F(1, 1000), most=50) for _ in range(rng.randint(1, 2))),
         "price-decimals": str(rng.randint(0, 6)), "total-decimals": str(rng.randint(0, 6)),
         "total-rounding": rng.choice(list(ROUNDINGS)),
     }
@@ -85,11 +85,13 @@ def any_figures():
     return settings, [(start, figure(2, 3), rng.choice(["", figure(3, 6)])) for start in starts.values()]
 
 
-def write_sheet(pairs):
+def write_sheet(settings, bands, ladder):
     """Writes the file `sheet`, in any order and with any of the spacing that an editor might leave."""
     def gap():
         return rng.choice(["", " ", " \t "])
 
+    pairs = [*settings.items(), ("ladder", " ".join(map(count_text, ladder))),
+             *(("freight-band", band_text(*band)) for band in bands)]
     lines = [f"{gap()}{name}{gap()}={gap()}{value}{gap()}" for name, value in pairs]
     lines += [gap(), f"{gap()}# order-cost = 999", "#freight-band = 0.001 999"]
     rng.shuffle(lines)
@@ -109,8 +111,7 @@ class Sheet:
         self.places = int(settings["price-decimals"])
         self.tick = F(1, 10**self.places)
         self.ladder = [some_quantity(self) for _ in range(3)]
-        write_sheet([*settings.items(), ("ladder", " ".join(map(count_text, self.ladder))),
-                     *(("freight-band", band_text(*band)) for band in bands)])
+        write_sheet(settings, bands, self.ladder)
 
     @cache
     def __getitem__(self, name):
@@ -220,6 +221,23 @@ def check_limit(sheet):
     expected = (f"quote-guard: {max(over):,} pieces is too large for a ladder, which takes up to "
                 "1,000,000 cartons. Put spaces between quantities.\n")
     expect((code, output) == (2, expected), output, expected)
+
+
+def check_refused(settings, bands, name, reason):
+    """Checks that no command answers from this sheet, and that each points to the setting's line."""
+    write_sheet(settings, bands, [1])
+    lines = open("sheet", encoding="utf-8-sig").read().splitlines()
+    start = f"quote-guard: sheet:{[line.split('=')[0].strip() for line in lines].index(name) + 1}: {name} "
+    for command in ("ladder sheet", "offer sheet 1 1", "list sheet"):
+        code, output, _ = run(*command.split())
+        expect(code == 2 and output.startswith(start) and reason in output, output, (start, reason))
+
+
+def check_high_rate(settings, bands):
+    high = figure(rng.randint(2, 4), 8, least=50 + F(1, 10**8))
+    rates = [high, *settings["exchange-rates"].split()[1:]]
+    rng.shuffle(rates)
+    check_refused({**settings, "exchange-rates": " ".join(rates)}, bands, "exchange-rates", "one unit, not 100")
 
 
 def nearest(sheet, quantity, price):
@@ -378,3 +396,6 @@ for draw in (round_figures, any_figures):
         check_list_with_discount(goods_only)
 
     assert len(seen) == 3, f"the lists from {draw.__name__} missed a kind of case: {seen}"
+
+for _ in range(40):
+    check_high_rate(*any_figures())
