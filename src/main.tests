@@ -206,6 +206,38 @@ test "a rate above 50 is bad input for every command" with scenarios {
   })
 }
 
+const note_refused = "has a # with no digit next to it, but a comment needs its own line"
+
+test "a note after a name is bad input for every command" with scenarios {
+  (line, setting, name) = each((1, "item", "shirt button"), (2, "currency", "= USD"))
+  command = each("list noted 20000", "ladder noted", "offer noted 20000 0.0101")
+  with_tool(() => {
+    write_file("noted", buttons().replace(name, "{name}  # costs us 0.0235"))
+    expect run_command(command) == bad_input("noted:{line}: {setting} {note_refused}")
+  })
+}
+
+test "a name whose every # touches a digit is printed whole" with scenarios {
+  expected = """
+    5# nylon zipper, color #580, in EUR a piece
+    Packed 5,000 to a carton. Prices include freight.
+
+      From      To  Any quantity  Whole cartons
+     5,000  19,999         0.088          0.068
+    20,000  40,000         0.052          0.049
+
+    Totals are rounded down to 0 decimals. For other quantities, please ask.
+
+    """
+  zippers = zippers_file.utf8_lossy()
+    .replace("#3 nylon zipper, 18 cm", "5# nylon zipper, color #580")
+    .replace("7.55 8.10", "7.55 50")
+  with_tool(() => {
+    write_file("zippers", zippers)
+    expect run_command("list zippers 5000 20000") == CommandResult { stdout: expected }
+  })
+}
+
 fn too_many_cartons(quantity: Str) -> CommandResult {
   bad_input(
     "{quantity} pieces is too large for a ladder, which takes up to 1,000,000 cartons. "
