@@ -7,7 +7,20 @@ import ./pricing { CnyPerUnit, Percent, PositiveCost, Rate, Rates, Share, Shares
 
 part sheet_meaning
 
-pub data Sheet { item: Text, currency: Text, terms: Terms, ladder: List<Count> }
+// The buyer sees a name, so it can't hold a private note. A # by a digit is a size, as in #3 or 5#.
+pub type Name = Text where every_hash_touches_a_digit(it.bytes)
+
+fn every_hash_touches_a_digit(name: [u8]) -> Bool {
+  for at, c in name {
+    if c == '#' and not (is_digit_at(name, at - 1) or is_digit_at(name, at + 1)) { return false }
+  }
+
+  true
+}
+
+fn is_digit_at(text: [u8], at: Int) -> Bool { text.get(at) is some('0'..='9') }
+
+pub data Sheet { item: Name, currency: Name, terms: Terms, ladder: List<Count> }
 
 // `line` is none if the mistake is in the sheet as a whole.
 pub data Mistake { line: Int?, message: Text }

@@ -144,6 +144,35 @@ test "a stray space anywhere in a sheet is refused, or lowers no price" {
   expect underpriced == []
 }
 
+// Whether the text on each side of some # has no digit at that end.
+fn has_note(name: Str) -> Bool {
+  sides = name.split('#').list()
+  for at in 1..sides.size {
+    touching = sides[at - 1].last_bytes(1) + sides[at].first_bytes(1)
+    if not touching.bytes.any(c => "0123456789".has(c)) { return true }
+  }
+
+  false
+}
+
+test "every short name is kept whole, or is refused for a # that touches no digit" {
+  (line, word) = each((1, "item"), (2, "currency"))
+  var names: List<Text> = [""]
+  for _ in 0..4 {
+    // In ASCII, / and : are on either side of the digits.
+    names = names.flat_map(name => "#09/: ３".char_list().map(next => "{name}{next}"))
+    for name in names.filter(name => not name.is_blank()) {
+      text = with_line("{word} ={name}")
+      if has_note(name) {
+        expect complaint(text).starts_with("{line}: {word} has a # ")
+      } else {
+        read = parse(text)
+        expect name.trim() == if word == "item" { read.item } else { read.currency }
+      }
+    }
+  }
+}
+
 test "no setting can be left out" {
   word = each(Setting.all).word()
   text = buttons().lines().filter(line => not line.starts_with(word)).join("\n")
