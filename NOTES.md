@@ -39,6 +39,7 @@
 19. `--discount` changes none of a list's rows or other prices, and no answer that's given without
     it.
 20. No answer comes from a sheet with a rate above 50.
+21. No answer comes from a sheet whose `item` or `currency` has a `#` that touches no digit.
 
 ## Other rules that a user would notice
 - Commission is paid on the whole invoice total, freight included, and isn't rounded.

@@ -132,6 +132,10 @@ sign or exponent, both here and on the command line.
 | `total-rounding` | `half-up`, `half-even`, `up` or `down` |
 | `ladder` | The quantities to quote |
 
+A comment needs its own line. The buyer sees `item` and `currency`, so every `#` in them needs a
+digit from 0 to 9 directly before or after it, as in `#3` or `5#`, and any other is bad input. A note
+such as `#0.0235` still gets through, and is printed with the name.
+
 A rate is for one unit, but banks often quote for 100, so a sheet with either rate above 50 is bad
 input. That can't catch the slip in a small currency such as the yen, where 100 units are worth less
 than 50 CNY.
@@ -225,6 +229,8 @@ one price, and not about the searches of a whole ladder, offer or list.
 - That the limit on a ladder's cartons doesn't stop an offer, or stop a sheet from being read.
 - That a sheet is refused if two freight bands start at the same weight, or if a line has a line
   break inside it. The proofs take a line to end only at LF or CR LF.
+- That a name is refused exactly when it has a `#` that touches no digit. Both names are checked for
+  one each time that a sheet is read.
 - How the settings' names are spelled, and the messages for bad input.
 - The outer layer of src/main.stet: splitting the command line, handing the file's text and the
   arguments to the proved code, writing the answer out, and exiting with its code.

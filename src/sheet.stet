@@ -139,6 +139,12 @@ fn Entries.get<T: Owned>(self, setting: Setting, parser: fn(Str) -> T?) -> T {
   @only(setting).parse(parser)
 }
 
+fn Entries.name(self, setting: Setting) -> Name {
+  entry = @only(setting)
+  Name.of(entry.parse(parse_name))
+    else fail entry.mistake("has a # with no digit next to it, but a comment needs its own line")
+}
+
 // Whether these are the bands that the entries give, with none added and none lost.
 spec fn Entries.has_bands(self, bands: [Band]) -> Bool {
   opaque
@@ -226,8 +232,8 @@ fn Entries.sheet(self) -> Sheet {
   claim if succeeds { @has_bands(result.terms.tariff.bands) }
 
   Sheet {
-    item: @get(:item, parse_name),
-    currency: @get(:currency, parse_name),
+    item: @name(:item),
+    currency: @name(:currency),
     terms: Terms {
       piece_cost: @get(:piece_cost, value => PositiveCost.of(try parse_decimal<Cny>(value))),
       carton_cost: @get(:carton_cost, parse_cost),

@@ -240,6 +240,12 @@ def check_high_rate(settings, bands):
     check_refused({**settings, "exchange-rates": " ".join(rates)}, bands, "exchange-rates", "one unit, not 100")
 
 
+def check_note(settings, bands):
+    name = pick("item currency")
+    note = f"{rng.choice(['', ' ', '2 '])}#{rng.choice(['', ' 0.0235', 'cost', '#3', '３'])}"
+    check_refused({**settings, name: settings[name] + note}, bands, name, "a comment needs its own line")
+
+
 def nearest(sheet, quantity, price):
     found = set()
     for unit in (1, sheet.pieces):
@@ -399,3 +405,4 @@ for draw in (round_figures, any_figures):
 
 for _ in range(40):
     check_high_rate(*any_figures())
+    check_note(*any_figures())
