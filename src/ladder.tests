@@ -15,8 +15,9 @@ test "the piece that opens a carton collapses the margin" {
   expect lowest_collapse(plain, [1000, 9000]) == (1001, 1001, 1)
 }
 
-test "a price isn't tried on the next rung" {
-  expect lowest_collapse(plain, [1000, 1001]) is none
+test "a price is tried on the next rung, and no further" {
+  expect lowest_collapse(plain, [999, 1000]) is none
+  expect lowest_collapse(plain, [1000, 1001]) == (1001, 1001, 1)
   expect lowest_collapse(plain, [1000, 1002]) == (1001, 1001, 1)
 }
 

@@ -59,15 +59,59 @@ test "a ladder with no collapse says so" with scenarios {
 }
 
 test "the all-clear says how far the prices were tried" with scenarios {
-  // The price for 20,000 loses money at 20,001, but that's the next rung, which has its own.
   all_clear = """
     Each was tried up to the next rung, and the top one up to twice its cartons.
     Opening another carton doesn't collapse the margin at any of them.
 
     """
   with_tool(() => {
-    expect run_command("ladder buttons 20000 20001").stdout.ends_with(all_clear)
+    expect run_command("ladder buttons 10000 20001").stdout.ends_with(all_clear)
     expect not run_command("ladder buttons 20000 20002").stdout.contains("doesn't collapse")
+  })
+}
+
+test "a collapse right at the next rung gets no all-clear" with scenarios {
+  expected = """
+    18L resin shirt button, in USD a piece
+    The minimum margin is 15.00% at the worst rate, 6.9 CNY to the USD.
+
+    Quantity  Cartons  Charged kg  Freight CNY  Cost CNY   Price   Total  Margin  At 7.3
+      20,000        1        11.5       483.00  1,139.50  0.0101  202.00  15.24%  19.72%
+      20,001        2        22.5       945.00  1,608.03  0.0143  286.01  15.51%  19.98%
+
+    Each price is for its exact quantity.
+    If the buyer keeps a price and orders more, the margin collapses as another carton opens:
+
+     Price  Quoted for  First at   Margin  Worst at   Margin   Needs  Collapses
+    0.0101      20,000    20,001  -18.37%    20,001  -18.37%  0.0143          1
+
+    """
+  with_tool(() => {
+    expect run_command("ladder buttons 20000 20001") == CommandResult { stdout: expected }
+  })
+}
+
+test "a collapse at the next rung is counted with those before it" with scenarios {
+  expected = """
+    #3 nylon zipper, 18 cm, in EUR a piece
+    The minimum margin is 12.00% at the worst rate, 7.55 CNY to the EUR.
+
+    Quantity  Cartons  Charged kg  Freight CNY  Cost CNY  Price  Total  Margin  At 8.1
+       5,000        1          21       720.00  2,108.00  0.068    340  12.88%  18.45%
+      20,000        4          83     1,826.00  6,028.00  0.049    980  13.52%  19.06%
+      25,001        6         125     2,750.00  7,898.19  0.051  1,275  12.95%  18.52%
+
+    Each price is for its exact quantity.
+    If the buyer keeps a price and orders more, the margin collapses as another carton opens:
+
+    Price  Quoted for  First at   Margin  Worst at   Margin  Needs  Collapses
+    0.068       5,000     5,001  -11.99%     5,001  -11.99%  0.088          2
+    0.049      20,000    20,001    7.17%    20,001    7.17%  0.052          2
+
+    """
+  with_tool(() => {
+    write_file("zippers", zippers_file)
+    expect run_command("ladder zippers 5000 20000 25001") == CommandResult { stdout: expected }
   })
 }
 
