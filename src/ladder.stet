@@ -237,7 +237,7 @@ pub fn build(terms: Terms, quantities: [Count]) -> List<Rung> {
 
   claim if succeeds {
     every at in 1..result.size {
-      has_right_collapse(terms, result[at - 1], result[at].quote.quantity - 1)
+      has_right_collapse(terms, result[at - 1], result[at].quote.quantity)
     }
   }
 

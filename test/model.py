@@ -192,18 +192,20 @@ def check_heading(sheet, output):
 
 def check_ladder(sheet, asked):
     rungs = sorted(set(asked or sheet.ladder))
-    ends = rungs[1:] + [2 * sheet.costs(rungs[-1])[0] * sheet.pieces + 1]
+    reaches = rungs[1:] + [2 * sheet.costs(rungs[-1])[0] * sheet.pieces]
     quotes, collapses = [], []
-    for quantity, end in zip(rungs, ends):
+    for quantity, reach in zip(rungs, reaches):
         price = sheet.lowest(quantity)
         quotes.append(sheet.row(quantity, price))
-        short = [(n, sheet.percent(n, price, sheet.rates[0])) for n in range(1, end, sheet.pieces)
+        short = [(n, sheet.percent(n, price, sheet.rates[0])) for n in range(1, reach + 1, sheet.pieces)
                  if n > quantity and not sheet.is_enough(n, price)]
         if short:
             worst = min(short, key=lambda pair: pair[1])
             needs = sheet.lowest(*(n for n, _ in short))
             collapses.append([price, quantity, *short[0], *worst, needs, len(short)])
             seen["worst is first" if worst == short[0] else "worst is later"] += 1
+            if short[-1][0] in rungs:
+                seen["a collapse at the next rung"] += 1
 
     code, output, rows = run("ladder", "sheet", *map(count_text, asked))
     expect((code, rows) == (0, quotes + collapses), output, quotes + collapses)
@@ -383,7 +385,7 @@ for draw in (round_figures, any_figures):
         check_limit(sheet)
         check_offer(sheet)
 
-    assert len(seen) == 6, f"the sheets from {draw.__name__} missed a kind of case: {seen}"
+    assert len(seen) == 7, f"the sheets from {draw.__name__} missed a kind of case: {seen}"
 
 for draw in (round_figures, any_figures):
     seen.clear()
