@@ -17,7 +17,8 @@
 6. Every quantity that we suggest makes the buyer's price acceptable.
 7. A margin never looks better on the screen than it is.
 8. A ladder has a rung for each quantity asked for, and misses no collapse at the first piece of a
-   carton, as far as it tries each price. The price under `Needs` earns the margin at all of them.
+   carton, up to and including the next rung, or for the top rung up to twice its cartons. The price
+   under `Needs` earns the margin at all of them.
 9. A sheet or a figure is read exactly as it's written, or else refused.
 10. A band has a flat charge only where its line says `flat`, and it's exactly the figure written
     there.

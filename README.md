@@ -24,9 +24,10 @@ Build it with `stet build -o tmp/quote-guard`.
     0.0079      80,000    80,001    6.63%    80,001    6.63%  0.0088          4
 
 With no quantities, it uses the sheet's own ladder. `Margin` is at the worst rate, and `At 7.3` is
-at the best. The second table tries each price on the first piece of every later carton, up to the
-next rung, or for the top rung up to twice its cartons. It gives the first and the worst quantity
-that fall below the minimum, the lowest price that earns it on all of them, and how many there are.
+at the best. The second table tries each price on the first piece of every later carton, up to and
+including the next rung, or for the top rung up to twice its cartons. It gives the first and the
+worst quantity that fall below the minimum, the lowest price that earns it on all of them, and how
+many there are.
 
 Put spaces between quantities. Commas only go between thousands, so `100,200,300` is one quantity.
 Each may need up to 1,000,000 cartons, a part-filled one included, and if any needs more, the whole
@@ -171,9 +172,9 @@ These hold whenever the program gives an answer.
   price needs more than 1,000,000. Nothing is priced first, and the refusal is for the largest.
 - No price is tried on more than 2,000,000 cartons.
 - There's one rung for each different quantity that was asked for, smallest first, and no other.
-- No collapse at the first piece of a carton is missed, up to the next rung, or for the top rung up
-  to twice its cartons. The first and the count are right. The worst is the smallest one with the
-  lowest margin, as it's shown. The all-clear is given exactly when there are none.
+- No collapse at the first piece of a carton is missed, up to and including the next rung, or for
+  the top rung up to twice its cartons. The first and the count are right. The worst is the smallest
+  one with the lowest margin, as it's shown. The all-clear is given exactly when there are none.
 - `Needs` is the lowest printable price that earns the margin at every one of those collapses.
 - Nothing is promised beyond that reach, or about a carton's later pieces or a smaller order.
 

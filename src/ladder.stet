@@ -211,7 +211,7 @@ fn quote_each(terms: Terms, quantities: [Count]) -> List<Deal> {
 }
 
 // Returns a rung for each different quantity, smallest first. Buyers read a ladder's price as good
-// until the next rung, so that's how far each one is tried.
+// until the next rung, so each one is tried up to and including that rung.
 pub fn build(terms: Terms, quantities: [Count]) -> List<Rung> {
   claim (fails TooManyCartons) == is_over_limit(terms, quantities)
   claim if fails TooManyCartons { largest } {
@@ -253,19 +253,14 @@ pub fn build(terms: Terms, quantities: [Count]) -> List<Rung> {
   for at, quote in quotes {
     invariant rungs.size == at and every done in 0..at { rungs[done].quote == quotes[done] }
     invariant every done in 0..min(at, quotes.size - 1) {
-      has_right_collapse(terms, rungs[done], quotes[done + 1].quantity - 1)
+      has_right_collapse(terms, rungs[done], quotes[done + 1].quantity)
     }
 
     invariant if at == quotes.size and rungs.last() is some(top) {
       has_right_collapse(terms, top, 2 * top.quote.shipment.cartons * terms.carton.pieces)
     }
 
-    last = if quotes.get(at + 1) is some(next) {
-      next.quantity - 1
-    } else {
-      top_reach(terms, quote)
-    }
-
+    last = if quotes.get(at + 1) is some(next) { next.quantity } else { top_reach(terms, quote) }
     rungs.push(make_rung(terms, quote, last))
   }
 
