@@ -170,7 +170,7 @@ test "a refused offer comes with nearby quantities, or says that there are none"
 }
 
 test "a price that can't be printed isn't judged" with scenarios {
-  price = each("0.01105", "0", "-1", "cheap", "1e-2", "1E-2", "+0.01", "0,011", "1,000")
+  price = each("0.01105", "0", "-1", "cheap", "1e-2", "1E-2", "+0.01")
   with_tool(() => {
     expect run_command("offer buttons 20000 {price}")
       == bad_input("the price must be a number above 0 with up to 4 decimals, not \"{price}\"")
@@ -457,6 +457,45 @@ test "a list isn't printed if an offer at one of its prices would be too large" 
     expect run_command("list dong 1").stdout.contains("2,916,044")
     expect run_command("offer dong 4,000,000 2916044") == too_large
     expect run_command("list dong 1 2,000,000") == too_large
+  })
+}
+
+test "a price can be typed with its commas, as it's printed" with scenarios {
+  expected = """
+    18L resin shirt button, in VND a piece
+    The minimum margin is 15.00% at the worst rate, 0.00028 CNY to the VND.
+
+    ACCEPT 1,000 at 3,019. The lowest price for that quantity is 3,019.
+
+    Quantity  Cartons  Charged kg  Freight CNY  Cost CNY  Price      Total  Margin  At 0.0003
+       1,000        1        11.5       483.00    693.00  3,019  3,019,000  15.01%     20.48%
+
+    """
+  with_tool(() => {
+    write_file("dong", buttons_in_dong().replace("total-decimals = 1", "total-decimals = 0"))
+    expect run_command("offer dong 1000 3,019") == CommandResult { stdout: expected }
+
+    write_file("cents", buttons_in_dong().replace("price-decimals = 0", "price-decimals = 2"))
+    refused = run_command("offer cents 1000 3,018.25")
+    expect refused.exit_code == 1 and refused == run_command("offer cents 1000 3018.25")
+  })
+}
+
+test "any other comma in a price is bad input" with scenarios {
+  (places, form, prices) = each(
+    (0, "0 decimals, as in 1,234", "3,019. 3,019.0 30,19 03,019 0,053 ,019 3019, 1234,567 0,000"),
+    (2, "2 decimals, as in 1,234.00", "3,018 3,018.2 3,018.250 3,018.251 3.018,25 3018,25"),
+    (3, "3 decimals, as in 1,234.000", "0,053 1,250 1,250.00 0.05,3 , a,b -1,250.000"),
+    (4, "4 decimals, as in 1,234.0000", "0,011 1,000"),
+  )
+  with_tool(() => {
+    write_file("sheet", buttons().replace("price-decimals = 4", "price-decimals = {places}"))
+    for price in prices.words() {
+      expect run_command("offer sheet 15000 {price}") == bad_input(
+        "a comma can't stand for the point. Write the price without commas, or exactly as it's "
+          + "printed, with {form}, not \"{price}\""
+      )
+    }
   })
 }
 
