@@ -57,6 +57,12 @@ fn parse_price(text: Str) -> Price? {
   Price.of(try figures.parse_decimal<Money>(text))
 }
 
+// Any price that we print can be typed as it's shown, and is read as that same number.
+pub proof fn printed_prices_read_back(invoicing: invoice.Invoicing, price: Price) {
+  require invoicing.can_print(price)
+  claim parse_price(invoice.printed(price, invoicing.price_places)) == price
+}
+
 fn bad_price(costs: Sheet, text: Str) -> BadInput {
   decimals = costs.terms.invoicing.price_places.with_noun("decimal", "decimals")
   BadInput { message: "the price must be a number above 0 with up to {decimals}, not \"{text}\"" }

@@ -266,7 +266,13 @@ def check_offer(sheet):
     others = [] if is_accepted else nearest(sheet, quantity, price)
     seen["accepted" if is_accepted else "suggestions" if others else "no suggestions"] += 1
 
-    code, output, rows = run("offer", "sheet", count_text(quantity), sheet.price_text(price).replace(",", ""))
+    printed = sheet.price_text(price)
+    code, output, rows = run("offer", "sheet", count_text(quantity), printed)
+    if "," in printed:
+        seen["a price with commas"] += 1
+        bare = run("offer", "sheet", quantity, printed.replace(",", ""))
+        expect(bare == (code, output, rows), output, bare)
+
     expected = [sheet.row(n, price) for n in [quantity, *others]]
     expect((code, rows) == (0 if is_accepted else 1, expected), output, expected)
     verdict = (f"{'ACCEPT' if is_accepted else 'REFUSE'} {quantity:,} at {sheet.price_text(price)}. "
@@ -385,7 +391,7 @@ for draw in (round_figures, any_figures):
         check_limit(sheet)
         check_offer(sheet)
 
-    assert len(seen) == 7, f"the sheets from {draw.__name__} missed a kind of case: {seen}"
+    assert len(seen) == 8, f"the sheets from {draw.__name__} missed a kind of case: {seen}"
 
 for draw in (round_figures, any_figures):
     seen.clear()
