@@ -41,6 +41,8 @@
     it.
 20. No answer comes from a sheet with a rate above 50.
 21. No answer comes from a sheet whose `item` or `currency` has a `#` that touches no digit.
+22. Any price that we print can be typed into `offer` as it's shown, and is read as that same number.
+    A price with any other comma is refused.
 
 ## Other rules that a user would notice
 - Commission is paid on the whole invoice total, freight included, and isn't rounded.
@@ -68,7 +70,9 @@
   lengths 1, percentages 2 and exchange rates 8. A piece has to cost more than 0.
 - A band's `flat` is in lower case, with white space on both sides, and `flat 0` is allowed. The
   message for a band in neither form gives the line's number, and shows both forms.
-- Only quantities, `carton-pieces` and `cm3-per-kg` may have commas, and only between thousands.
+- Besides an offer's price, only quantities, `carton-pieces` and `cm3-per-kg` may have commas, and
+  only between thousands.
+- Every bad price that has a comma gets the message about commas, even if it's also 0 or too large.
 - The two exchange rates may be in either order, and one alone is a fixed rate.
 - A ladder's quantities are sorted, and repeats are dropped.
 - A ladder with too many cartons is refused before anything is priced, and the message names its

@@ -56,6 +56,10 @@ It suggests the nearest acceptable quantity on each side, as a round number of p
 whole cartons, from a tenth of the buyer's quantity to ten times it. Both are counted in three
 digits, so an order of 1,000 cartons or more is tried in steps of ten cartons or more.
 
+A price may have commas only if it's written exactly as it would be printed for that sheet, with all
+of its decimals: `3,019` for none, or `3,018.25` for two. Any other comma is bad input, since some
+buyers write one for the point. So with three decimals, `0,053` and `1,250` are both refused.
+
 ## A price list for a buyer
 
     $ tmp/quote-guard list examples/buttons.quote 10000 20000 50000
@@ -159,6 +163,8 @@ These hold whenever the program gives an answer.
   there. A sheet with a band in any other form than the two above is refused.
 - A sheet with a rate above 50 is refused.
 - A quantity or a price on the command line is read as the number that its digits spell.
+- Any price above 0, written as the program prints it for that sheet, is read by `offer` as that
+  same number. A price with commas in any other form is refused.
 
 **Prices.** We quote a price on each rung, under `Needs`, and as an offer's lowest price.
 - Each is printable, earns the minimum margin for its quantity at every rate in the stated range,
@@ -220,7 +226,7 @@ one price, and not about the searches of a whole ladder, offer or list.
 
 ## What's only tested
 
-- That a well-written sheet or figure is accepted, that a ladder, an offer or a list isn't refused
+- That a well-written sheet or quantity is accepted, that a ladder, an offer or a list isn't refused
   as too large for 64 bits without need, and that the program doesn't crash.
 - That a list is refused if an order that it covers would be too large for `offer`.
 - That a list is printed when its discount isn't too deep.

@@ -40,19 +40,47 @@ proof fn zeros_scale(digits: [u8], kept: Int) {
   if kept < digits.size { zeros_scale(digits[..digits.size - 1], kept) }
 }
 
+// A multiple of a power of ten ends in that many zeros.
+proof fn ends_in_zeros(digits: [u8], factor: Int, zeros: Int) {
+  require is_digits(digits), 0 <= zeros <= digits.size
+  require value_of_digits(digits, 10) == factor * pow10(zeros)
+  claim every at in digits.size - zeros..digits.size { digits[at] == '0' }
+
+  if zeros > 0 { ends_in_zeros(digits[..digits.size - 1], factor, zeros - 1) }
+}
+
 fn power_of_ten(places: Places) -> Count {
   claim result == pow10(places)
 
   10.pow(places)
 }
 
+// Whether these digits after a point mean exactly `units` of the last of this many decimal places.
+spec fn spells_fraction(digits: [u8], units: Int, places: Int) -> Bool {
+  opaque
+
+  is_digits(digits) and units * pow10(digits.size) == value_of_digits(digits, 10) * pow10(places)
+}
+
 // Reads the digits after a point. Only zeros may follow the last place, so nothing is rounded.
 fn parse_fraction(digits: [u8], places: Places) -> Int? {
-  claim if result is some(units) {
-    is_digits(digits) and units * pow10(digits.size) == value_of_digits(digits, 10) * pow10(places)
+  claim if result is some(units) { spells_fraction(digits, units, places) }
+  claim every units: Int {
+    if units <= Int.max_value() and spells_fraction(digits, units, places) { result == units }
   }
 
   kept = min(digits.size, places)
+  prove every units: Int {
+    if spells_fraction(digits, units, places) {
+      every c in digits[kept..] { c == '0' }
+    }
+  } by {
+    if digits.size > places {
+      pow10_of_sum(digits.size - places, places)
+      ends_in_zeros(digits, units, digits.size - places)
+    }
+  }
+
   if digits[kept..].any(c => c != '0') { return none }
   proof zeros_scale(digits, kept)
   proof pow10_of_sum(places - kept, digits.size)
@@ -62,17 +90,27 @@ fn parse_fraction(digits: [u8], places: Places) -> Int? {
 
 fn parse_units(text: [u8], places: Places) -> Int? {
   claim if result is some(units) { spells(text, units, places) }
+  claim every units: Int {
+    if units <= Int.max_value() and spells(text, units, places) { result == units }
+  }
 
   (whole, after) = text.cut('.')
   fraction = after else []
   if whole.is_empty() and fraction.is_empty() { return none }
   units = try (try parse_side(whole)).checked_mul(power_of_ten(places))
+  prove every all: Int {
+    if spells(text, all, places) { spells_fraction(fraction, all - units, places) }
+  }
+
   units.checked_add(try parse_fraction(fraction, places))
 }
 
 // `Decimal.read` would also take a sign or an exponent, and read a slip like 1e2 as 100.
 pub fn parse_decimal<D: Decimal>(text: Str) -> D? {
   claim if result is some(value) { spells(text.bytes, value.units, D.places) }
+  claim every value: D {
+    if spells(text.bytes, value.units, D.places) { result == value }
+  }
 
   D.units(try parse_units(text.bytes, D.places))
 }
@@ -98,6 +136,36 @@ pub spec fn shows(text: [u8], units: Int, places: Int) -> Bool {
   opaque
 
   spells(text.filter(c => c != ','), units, places)
+}
+
+proof fn replace_drops_commas(text: [u8]) {
+  decreases text.size
+  claim text.replace(",", "") == text.filter(c => c != ',')
+
+  if text.find_bytes(",") is some(at) {
+    replace_drops_commas(text[at + 1..])
+    prove every i in 0..at { text[i] != ',' }
+    prove text == text[..at] + [','] + text[at + 1..]
+    filter_all(text[..at], c => c != ',')
+    filter_join(text[..at], [','], c => c != ',')
+    filter_join(text[..at] + [','], text[at + 1..], c => c != ',')
+  } else {
+    filter_all(text, c => c != ',')
+  }
+}
+
+pub fn without_commas(text: Str) -> Text {
+  claim result.bytes == text.bytes.filter(c => c != ',')
+
+  proof replace_drops_commas(text.bytes)
+  text.replace(",", "")
+}
+
+pub proof fn spells_with_more_places(text: [u8], units: Int, places: Int, more: Int) {
+  require spells(text, units, places), 0 <= places <= more
+  claim spells(text, units * pow10(more - places), more)
+
+  pow10_of_sum(places, more - places)
 }
 
 proof fn padded_digits_read_back(number: Int, places: Places) {

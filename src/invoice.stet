@@ -118,6 +118,30 @@ pub fn printed(amount: Total, places: Places) -> Text {
   figures.written(amount.units / tick(places), places)
 }
 
+// Some buyers write a comma for the point, so 1,250 is only read where it's printed that way.
+pub fn Invoicing.parse_price(self, text: Str) -> Price? {
+  claim if result is some(price) { figures.shows(text.bytes, price.units, Money.places) }
+  claim if result is some(price) and text.has(',') {
+    @can_print(price) and text == printed(price, @price_places)
+  }
+
+  price = try Price.of(try figures.parse_decimal<Money>(figures.without_commas(text)))
+  if not text.has(',') { return price }
+  if @can_print(price) and text == printed(price, @price_places) { price } else { none }
+}
+
+// Any price that we print can be typed as it's shown, and is read as that same number.
+pub proof fn printed_prices_read_back(invoicing: Invoicing, price: Price) {
+  require invoicing.can_print(price)
+  claim invoicing.parse_price(printed(price, invoicing.price_places)) == price
+
+  places = invoicing.price_places
+  text = figures.without_commas(printed(price, places))
+  figures.spells_with_more_places(text.bytes, price.units / tick(places), places, Money.places)
+  prove price.units / tick(places) * pow10(Money.places - places) == price.units by { cases places }
+  prove figures.spells(text.bytes, price.units, Money.places)
+}
+
 pub proof fn everyday_totals_fit(invoicing: Invoicing, needed: Price, quantity: Count) {
   require needed <= 3_500_000_000_000, quantity <= 100_000_000
   claim invoicing.total(invoicing.lowest_price(needed, quantity), quantity) succeeds

@@ -3,7 +3,7 @@ import cli
 import io
 import system
 import ./figures
-import ./invoice { Money, Price }
+import ./invoice { Money }
 import ./ladder { TooManyCartons }
 import ./numbers { Count, TooLarge }
 import ./offer { Unprintable }
@@ -51,21 +51,17 @@ fn read_quantity(text: Str) -> Count {
     else fail BadInput { message: "a quantity must be a whole number above 0, not \"{text}\"" }
 }
 
-fn parse_price(text: Str) -> Price? {
-  claim if result is some(price) { figures.spells(text.bytes, price.units, Money.places) }
-
-  Price.of(try figures.parse_decimal<Money>(text))
-}
-
-// Any price that we print can be typed as it's shown, and is read as that same number.
-pub proof fn printed_prices_read_back(invoicing: invoice.Invoicing, price: Price) {
-  require invoicing.can_print(price)
-  claim parse_price(invoice.printed(price, invoicing.price_places)) == price
-}
-
 fn bad_price(costs: Sheet, text: Str) -> BadInput {
-  decimals = costs.terms.invoicing.price_places.with_noun("decimal", "decimals")
-  BadInput { message: "the price must be a number above 0 with up to {decimals}, not \"{text}\"" }
+  places = costs.terms.invoicing.price_places
+  decimals = places.with_noun("decimal", "decimals")
+  rule = if text.has(',') {
+    "a comma can't stand for the point. Write the price without commas, or exactly as it's "
+      + "printed, with {decimals}, as in {invoice.printed(1234, places)}"
+  } else {
+    "the price must be a number above 0 with up to {decimals}"
+  }
+
+  BadInput { message: "{rule}, not \"{text}\"" }
 }
 
 // Whether these are the quantities as they were typed, or the sheet's own if none was.
@@ -102,13 +98,14 @@ fn run_offer(costs: Sheet, quantity: Count, price_text: Str) -> Answer {
     any offer.judge(terms, count, offered) returned judged {
       terms == costs.terms
         and count == quantity
-        and figures.spells(price_text.bytes, offered.units, Money.places)
+        and figures.shows(price_text.bytes, offered.units, Money.places)
+        and terms.invoicing.parse_price(price_text) == offered
         and report.counteroffer(costs, judged) returned result.text
         and result.exit_code == if terms.earns_enough(judged.offer) { 0 } else { 1 }
     }
   }
 
-  price = parse_price(price_text) else fail bad_price(costs, price_text)
+  price = costs.terms.invoicing.parse_price(price_text) else fail bad_price(costs, price_text)
   verdict = offer.judge(costs.terms, quantity, price) catch Unprintable {} {
     fail bad_price(costs, price_text)
   }
