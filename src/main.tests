@@ -717,6 +717,30 @@ test "only a list takes a margin or a discount" with scenarios {
   })
 }
 
+test "the program's help, and a command's" with scenarios {
+  program = """
+    usage: quote-guard COMMAND
+    Prices tiny goods so that cartons, freight and rounding don't eat the margin.
+      ladder SHEET [QUANTITY...]  price these quantities, or else the sheet's
+      offer SHEET QUANTITY PRICE  judge a counteroffer; exits with 1 if refused
+      list SHEET [QUANTITY...]    print a price list for a buyer
+      -h, --help
+
+    """
+  list = """
+    usage: quote-guard list [options] SHEET [QUANTITY...]
+    print a price list for a buyer
+      --margin PERCENT    price for this margin, such as 25%, in place of min-margin
+      --discount PERCENT  also show prices at the fair, with this much off, such as 5%
+      -h, --help
+
+    """
+  with_tool(() => {
+    expect run_command("--help") == CommandResult { stdout: program }
+    expect run_command("list --help") == CommandResult { stdout: list }
+  })
+}
+
 test "a reader that goes away ends the tool with 141" with scenarios {
   with_tool(() => {
     process = start_command("ladder buttons")

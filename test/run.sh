@@ -141,3 +141,10 @@ expect_text out 'list SHEET [QUANTITY...]'
 
 expect_exit 0 "$PROGRAM" list --help
 expect_text out '--discount PERCENT'
+
+to_full_disk() {
+  "$@" > /dev/full
+}
+
+expect_exit 3 to_full_disk "$PROGRAM" --help
+expect_text err 'quote-guard: the output is incomplete'
