@@ -146,5 +146,35 @@ to_full_disk() {
   "$@" > /dev/full
 }
 
-expect_exit 3 to_full_disk "$PROGRAM" --help
-expect_text err 'quote-guard: the output is incomplete'
+to_nothing() {
+  "$@" >&-
+}
+
+# The pipe's only reader is closed before the command starts.
+mkfifo pipe
+to_closed_pipe() (
+  exec 3<> pipe > pipe 3<&-
+  "$@"
+)
+
+expect_lost_output() {
+  for sink in to_full_disk to_nothing; do
+    expect_exit 3 "$sink" "$PROGRAM" "$@"
+    expect_text err 'quote-guard: the output is incomplete'
+  done
+  expect_exit 141 to_closed_pipe "$PROGRAM" "$@"
+}
+
+# Whatever is printed fails in the same way: each answer, and each way to ask for help. The commands
+# come from the help itself, so that a new one is tried too.
+expect_lost_output ladder sheet
+expect_lost_output offer sheet 1000 0.05
+expect_lost_output offer sheet 1001 0.05
+expect_lost_output list sheet
+commands=$("$PROGRAM" --help | sed -n 's/^  \([a-z][a-z-]*\) .*/\1/p')
+[ -n "$commands" ]
+for command in '' $commands; do
+  expect_lost_output $command --help
+  expect_lost_output $command -h
+  expect_lost_output help $command
+done
