@@ -112,7 +112,7 @@ already the lowest, so any discount above 0% needs a `--margin` that leaves room
 
 ## Exit codes
 
-The exit code is 0 for a ladder, a list or an accepted offer, 1 for a refused offer, 2 for bad
+The exit code is 0 for a ladder, a list, an accepted offer or help, 1 for a refused offer, 2 for bad
 input, and 3 if the output couldn't be written, or 141 if that's because a pipe was closed.
 
 ## The cost sheet

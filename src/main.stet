@@ -207,8 +207,21 @@ fn complain(exit_code: u8, message: Str) -> u8 {
   io.report(exit_code, "quote-guard: {system.unquoted_line(message)}")
 }
 
+// All standard output goes through here, so that losing any of it has the same exit code.
+fn print(answer: Answer) -> u8 {
+  io.with_stdout(add => add(answer.text)) catch e {
+    return complain(exit_output_lost, "the output is incomplete: {e}")
+  }
+
+  answer.exit_code
+}
+
 fn main() -> u8 {
-  command = cli.read<Command>("quote-guard") catch e { return cli.report(e) }
+  command = cli.read<Command>("quote-guard", prints_help: false) catch e {
+    if e.reason is not :help { return cli.report(e) }
+    return print(Answer { text: e.help.map(line => "{line}\n").join("") })
+  }
+
   answer = run(command) catch e {
     return complain(exit_bad_input, match e {
       BadInput(bad) => bad.message
@@ -223,9 +236,5 @@ fn main() -> u8 {
     })
   }
 
-  io.with_stdout(add => add(answer.text)) catch e {
-    return complain(exit_output_lost, "the output is incomplete: {e}")
-  }
-
-  answer.exit_code
+  print(answer)
 }
