@@ -1,11 +1,7 @@
 # Notes
 
 ## Open questions about the spec
-- What should `--discount` do when it takes a price below `min-margin`? The ticket doesn't say, and
-  rule 1 forbids quoting such a price. On the buttons sheet, `list 10000 20000 50000 --discount 5%`
-  would turn 0.0160 into 0.0152, which `offer` refuses for 10,000 pieces. For now such a list is
-  refused (rule 18), so any discount above 0% needs a `--margin` that leaves room for it. Stopping
-  the price at our lowest instead would make "5% off" untrue, and show the buyer that lowest price.
+None.
 
 ## Rules that must always hold
 1. Every price that we quote earns the minimum margin, even at the worst exchange rate.
@@ -86,4 +82,5 @@
 - So does a `--discount` of 100% or more.
 - A discount that's too deep is bad input. The message names `--discount`, the last row that it's
   too deep for, and the lowest price that would do there. A price that rounds down to 0 is too deep.
+  The message shows that 0, though it's no price, and `offer` doesn't take it.
 - An option that's typed twice takes its last value.
