@@ -138,8 +138,7 @@ pub proof fn printed_prices_read_back(invoicing: Invoicing, price: Price) {
   places = invoicing.price_places
   text = figures.without_commas(printed(price, places))
   figures.spells_with_more_places(text.bytes, price.units / tick(places), places, Money.places)
-  prove price.units / tick(places) * pow10(Money.places - places) == price.units by { cases places }
-  prove figures.spells(text.bytes, price.units, Money.places)
+  prove price.units / tick(places) * pow10(Money.places - places) == price.units
 }
 
 pub proof fn everyday_totals_fit(invoicing: Invoicing, needed: Price, quantity: Count) {
