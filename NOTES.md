@@ -37,8 +37,8 @@ None.
     it.
 20. No answer comes from a sheet with a rate above 50.
 21. No answer comes from a sheet whose `item` or `currency` has a `#` that touches no digit.
-22. Any price that we print can be typed into `offer` as it's shown, and is read as that same number.
-    A price with any other comma is refused.
+22. Any price that we print can be typed into `offer` as it's shown, and is read as that same
+    number. A price with any other comma is refused.
 
 ## Other rules that a user would notice
 - Commission is paid on the whole invoice total, freight included, and isn't rounded.

@@ -138,8 +138,8 @@ sign or exponent, both here and on the command line.
 | `ladder` | The quantities to quote |
 
 A comment needs its own line. The buyer sees `item` and `currency`, so every `#` in them needs a
-digit from 0 to 9 directly before or after it, as in `#3` or `5#`, and any other is bad input. A note
-such as `#0.0235` still gets through, and is printed with the name.
+digit from 0 to 9 directly before or after it, as in `#3` or `5#`, and any other is bad input. A
+note such as `#0.0235` still gets through, and is printed with the name.
 
 A rate is for one unit, but banks often quote for 100, so a sheet with either rate above 50 is bad
 input. That can't catch the slip in a small currency such as the yen, where 100 units are worth less

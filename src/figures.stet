@@ -158,6 +158,7 @@ pub fn without_commas(text: Str) -> Text {
   text.replace(",", "")
 }
 
+// A figure is the same number when it's counted in a smaller place.
 pub proof fn spells_with_more_places(text: [u8], units: Int, places: Int, more: Int) {
   require spells(text, units, places), 0 <= places <= more
   claim spells(text, units * pow10(more - places), more)

@@ -275,7 +275,7 @@ pub fn parse(text: Str) -> Sheet {
     }
   }
 
-  // No rate is above 50. Every command works from the sheet that's read here.
+  // No rate is above 50. The type Rate sees to that, and this stops it from being widened.
   claim if succeeds {
     result.terms.rates.worst <= 50 and result.terms.rates.best <= 50
   }
