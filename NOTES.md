@@ -1,44 +1,36 @@
 # Notes
 
-## Open questions about the spec
-None.
-
 ## Rules that must always hold
-1. Every price that we quote earns the minimum margin, even at the worst exchange rate.
-2. We never quote more than we need to: no lower printable price earns that margin. For a price
-   list, that's rule 13.
+1. Every price that we quote or list earns its margin, even at the worst exchange rate, on every
+   quantity that it covers, and so `offer` accepts it there. That margin is `min-margin`, or a
+   list's `--margin`. A quote covers its exact quantity, a price under `Needs` covers its rung's
+   collapses, and a listed price covers its column from its row's `From` to the end of the list.
+2. We never ask more than we need to: no lower printable price earns that margin on all of those
+   quantities.
 3. The total is the printed price times the quantity, rounded the way that we agreed.
 4. A part-filled carton pays the freight of a whole one, and weight is never rounded down.
-5. A counteroffer is accepted exactly when it earns the minimum margin.
-6. Every quantity that we suggest makes the buyer's price acceptable.
-7. A margin never looks better on the screen than it is.
-8. A ladder has a rung for each quantity asked for, and misses no collapse at the first piece of a
-   carton, up to and including the next rung, or for the top rung up to twice its cartons. The price
-   under `Needs` earns the margin at all of them.
-9. A sheet or a figure is read exactly as it's written, or else refused.
-10. A band has a flat charge only where its line says `flat`, and it's exactly the figure written
-    there.
-11. A ladder is refused for its cartons exactly when one of the quantities that it's to price needs
+5. A margin never looks better on the screen than it is.
+6. A sheet or a figure is read exactly as it's written, or else refused. So a band has a flat charge
+   only where its line says `flat`.
+7. No answer comes from a sheet with a rate above 50, or whose `item` or `currency` has a `#` that
+   touches no digit.
+8. Any price that we print can be typed into `offer` as it's shown, and is read as that same number.
+   A price with any other comma is refused.
+9. A ladder has a rung for each quantity asked for, and misses no collapse at the first piece of a
+   carton, up to and including the next rung, or for the top rung up to twice its cartons.
+10. A ladder is refused for its cartons exactly when one of the quantities that it's to price needs
     more than 1,000,000.
-12. Every listed price earns the list's margin at the worst rate, and so is accepted by `offer`, on
-    every quantity that its column covers, from its row's `From` to the end of the list. For a price
-    at the fair, that margin is `min-margin`, whatever `--margin` says.
-13. No lower printable price earns the list's margin on all of those quantities. That's before any
-    discount.
-14. Every quantity from the smallest asked for to the end of a list is in exactly one row.
-15. A list shows no cost, freight charge, commission, margin or exchange rate.
-16. A list is refused for its length, before anything is priced, exactly when it would end past
+11. A counteroffer is accepted exactly when it earns the minimum margin, and every quantity that we
+    suggest makes the buyer's price acceptable.
+12. Every quantity from the smallest asked for to the end of a list is in exactly one row.
+13. A list shows no cost, freight charge, commission, margin or exchange rate.
+14. A list is refused for its length, before anything is priced, exactly when it would end past
     100,000,000 pieces or 2,000,000 cartons.
-17. A price at the fair is the one to its left less the discount, rounded down. It's printable, and
-    never above that price.
-18. A list is refused for its discount exactly when a price at the fair would miss `min-margin` on
-    a quantity that it covers.
-19. `--discount` changes none of a list's rows or other prices, and no answer that's given without
-    it.
-20. No answer comes from a sheet with a rate above 50.
-21. No answer comes from a sheet whose `item` or `currency` has a `#` that touches no digit.
-22. Any price that we print can be typed into `offer` as it's shown, and is read as that same
-    number. A price with any other comma is refused.
+15. A price at the fair is the one to its left less the discount, rounded down. It's printable, and
+    never above that price. The discount plays no part in choosing the rows or the other prices.
+16. In place of rules 1 and 2, a price at the fair has to earn `min-margin`, whatever `--margin`
+    says, on every quantity that the price to its left covers. A list is refused for its discount
+    exactly when one wouldn't.
 
 ## Other rules that a user would notice
 - Commission is paid on the whole invoice total, freight included, and isn't rounded.
@@ -78,8 +70,8 @@ None.
   So an offer whose suggestions are too large to work out is bad input, and gets no verdict.
 - A list is refused as too large if any order that it covers is, at any price that's listed for it,
   since `offer` couldn't accept that order.
-- A `--margin` of 100% or more gets the message for a badly written one, as it would on a sheet.
-- So does a `--discount` of 100% or more.
+- A `--margin` or a `--discount` of 100% or more gets the message for a badly written one, as a
+  share would on a sheet.
 - A discount that's too deep is bad input. The message names `--discount`, the last row that it's
   too deep for, and the lowest price that would do there. A price that rounds down to 0 is too deep.
   The message shows that 0, though it's no price, and `offer` doesn't take it.
