@@ -125,6 +125,41 @@ test "the price under Needs holds at a collapse whose margin only looks the same
   })
 }
 
+test "a ladder by sea, with a minimum charge, a fixed rate and totals rounded up" with scenarios {
+  expected = """
+    #3 nylon zipper, 18 cm, in EUR a piece
+    The minimum margin is 12.00% at the worst rate, 7.8 CNY to the EUR.
+
+    Quantity  Cartons  Charged kg  Freight CNY   Cost CNY   Price  Total  Margin  At 7.8
+       5,000        1         200       710.00   2,098.00  0.0649    325  12.23%  12.23%
+      50,000       10       1,100       755.00  10,585.00  0.0328  1,640  12.25%  12.25%
+     250,000       50       5,200     1,976.00  49,326.00  0.0305  7,625  12.06%  12.06%
+
+    Each price is for its exact quantity.
+    If the buyer keeps a price and orders more, the margin collapses as another carton opens:
+
+     Price  Quoted for  First at  Margin  Worst at  Margin   Needs  Collapses
+    0.0649       5,000     5,001  11.91%     5,001  11.91%  0.0650          1
+    0.0328      50,000    50,001  11.88%    50,001  11.88%  0.0329          1
+    0.0305     250,000   250,001  11.99%   250,001  11.99%  0.0306          1
+
+    """
+  by_sea = zippers_file.utf8_lossy()
+    .replace("cm3-per-kg = 5000", "cm3-per-kg = 1000")
+    .replace("weight-step-kg = 1", "weight-step-kg = 100")
+    .replace("freight-band = 0 30 flat 90", "freight-band = 3000 0.38")
+    .replace("freight-band = 71 22\nfreight-band = 301 18.5", "freight-band = 0 0.45 flat 260")
+    .replace("freight-minimum = 0", "freight-minimum = 710")
+    .replace("exchange-rates = 7.55 8.10", "exchange-rates = 7.8")
+    .replace("price-decimals = 3", "price-decimals = 4")
+    .replace("total-rounding = down", "total-rounding = up")
+    .replace("ladder = 5,000 12,000 20,000 100,000", "ladder = 250,000 5,000 50,000 5000")
+  with_tool(() => {
+    write_file("sea", by_sea)
+    expect run_command("ladder sea") == CommandResult { stdout: expected }
+  })
+}
+
 test "an offer that earns the margin is accepted" with scenarios {
   expected = """
     18L resin shirt button, in USD a piece
@@ -138,6 +173,23 @@ test "an offer that earns the margin is accepted" with scenarios {
     """
   with_tool(() => {
     expect run_command("offer buttons 20000 0.011") == CommandResult { stdout: expected }
+  })
+}
+
+test "an offer may end in extra zeros, and its total is rounded the agreed way" with scenarios {
+  expected = """
+    18L resin shirt button, in USD a piece
+    The minimum margin is 15.00% at the worst rate, 6.9 CNY to the USD.
+
+    ACCEPT 19,950 at 0.0103. The lowest price for that quantity is 0.0101.
+
+    Quantity  Cartons  Charged kg  Freight CNY  Cost CNY   Price   Total  Margin  At 7.3
+      19,950        1        11.5       483.00  1,138.33  0.0103  205.48  16.71%  21.11%
+
+    """
+  with_tool(() => {
+    write_file("even", buttons().replace("6.90 7.30", "7.30 6.90").replace("half-up", "half-even"))
+    expect run_command("offer even 19,950 0.010300") == CommandResult { stdout: expected }
   })
 }
 
@@ -169,8 +221,51 @@ test "a refused offer comes with nearby quantities, or says that there are none"
   })
 }
 
+test "a shipment isn't declared heavier to reach a cheaper band" with scenarios {
+  expected = """
+    #3 nylon zipper, 18 cm, in EUR a piece
+    The minimum margin is 12.00% at the worst rate, 7.55 CNY to the EUR.
+
+    REFUSE 15,000 at 0.053. The lowest price for that quantity is 0.056.
+
+    Quantity  Cartons  Charged kg  Freight CNY  Cost CNY  Price  Total  Margin  At 8.1
+      15,000        3          63     1,980.00  5,244.00  0.053    795   7.63%  13.56%
+
+    That price is acceptable at these nearby quantities:
+
+    Quantity  Cartons  Charged kg  Freight CNY  Cost CNY  Price  Total  Margin  At 8.1
+      15,900        4          83     1,826.00  5,265.40  0.053    842  12.17%  17.79%
+      20,000        4          83     1,826.00  6,028.00  0.053  1,060  19.67%  24.79%
+
+    """
+  with_tool(() => {
+    write_file("zippers", zippers_file)
+    expect run_command("offer zippers 15000 0.053")
+      == CommandResult { exit_code: 1, stdout: expected }
+  })
+}
+
+test "an offer whose total rounds to 0 is refused, and has no margin" with scenarios {
+  expected = """
+    #3 nylon zipper, 18 cm, in EUR a piece
+    The minimum margin is 12.00% at the worst rate, 7.55 CNY to the EUR.
+
+    REFUSE 19 at 0.050. The lowest price for that quantity is 9.948.
+
+    Quantity  Cartons  Charged kg  Freight CNY  Cost CNY  Price  Total  Margin  At 8.1
+          19        1          21       720.00  1,181.54  0.050      0     n/a     n/a
+
+    No round quantity from 2 to 190 makes that price acceptable.
+
+    """
+  with_tool(() => {
+    write_file("zippers", zippers_file)
+    expect run_command("offer zippers 19 .05") == CommandResult { exit_code: 1, stdout: expected }
+  })
+}
+
 test "a price that can't be printed isn't judged" with scenarios {
-  price = each("0.01105", "0", "-1", "cheap", "1e-2", "1E-2", "+0.01")
+  price = each("0.01105", "0.01015", "0", "-1", "cheap", "1e-2", "1E-2", "+0.01")
   with_tool(() => {
     expect run_command("offer buttons 20000 {price}")
       == bad_input("the price must be a number above 0 with up to 4 decimals, not \"{price}\"")
@@ -691,9 +786,21 @@ test "a list isn't printed if we'd refuse an order at one of its prices at the f
 }
 
 test "a price at the fair may be our very lowest" with scenarios {
+  expected = """
+    18L resin shirt button, in USD a piece
+    Packed 20,000 to a carton. Prices include freight.
+
+      From      To  Any quantity  At the fair  Whole cartons  At the fair
+    20,000  40,000        0.0162       0.0143         0.0115       0.0101
+
+    Order at the fair for 11.72% off.
+    Totals are rounded half-up to 2 decimals. For other quantities, please ask.
+
+    """
+  overridden = each("", "--discount 50% ")
   with_tool(() => {
-    expect run_command("list buttons 20000 --margin 25% --discount 11.72%").stdout
-      .contains("0.0162       0.0143         0.0115       0.0101\n")
+    expect run_command("list buttons 20000 {overridden}--margin 25% --discount 11.72%")
+      == CommandResult { stdout: expected }
     expect run_command("list buttons 20000 --margin 25% --discount 11.73%")
       == discount_refused("20,000", "0.0142", "0.0143")
   })
@@ -714,6 +821,28 @@ test "only a list takes a margin or a discount" with scenarios {
   with_tool(() => {
     expect run_command("{command} {option} 25%")
       == bad_input("unknown option {option} (see --help)")
+  })
+}
+
+test "of several mistakes, the one that's met first is reported" with scenarios {
+  (command, start) = each(
+    ("ladder missing 0", `"missing": no such file`),
+    ("ladder buttons 30,000,000,000 0", "a quantity must be"),
+    ("offer missing 0 cheap", `"missing": no such file`),
+    ("offer buttons 0 cheap", "a quantity must be"),
+    ("offer buttons 9223372036854775807 0.01015", "the price must be"),
+    ("list missing 0 --discount 5 --margin 10", `"missing": no such file`),
+    ("list buttons 60,000,000 0 --discount 5 --margin 10", "a quantity must be"),
+    ("list buttons 60,000,000 --discount 5 --margin 10", "--margin must be"),
+    ("list buttons 60,000,000 --discount 5 --margin 10%", "--margin can't be below"),
+    ("list buttons 60,000,000 --discount 5 --margin 97%", "commission and --margin"),
+    ("list buttons 60,000,000 --discount 5", "--discount must be"),
+    ("list buttons 60,000,000 --discount 5%", "this list would end past"),
+  )
+  with_tool(() => {
+    result = run_command(command)
+    expect result.exit_code == 2 and result.stdout == ""
+    expect result.stderr.starts_with("quote-guard: {start}")
   })
 }
 
