@@ -2,12 +2,13 @@
 import cli
 import io
 import system
+import ./fair_prices { TooDeep }
 import ./figures
 import ./invoice { Money }
 import ./ladder { TooManyCartons }
 import ./numbers { Count, TooLarge }
 import ./offer { Unprintable }
-import ./price_list { TooDeep, TooLong }
+import ./price_list { TooLong }
 import ./pricing { Share, Shares, Terms }
 import ./report
 import ./sheet { Mistake, Sheet }
@@ -172,13 +173,13 @@ fn run_list(costs: Sheet, asked: [Text], margin: Text?, discount: Text?) -> Answ
     if discount is some(text) {
       shown is some(share)
         and sheet.spells_share(text.bytes, share)
-        and price_list.have_room(costs.terms, rows, share)
+        and fair_prices.keeps_margin(costs.terms, rows, share)
     } else {
       shown is none
     }
   }
 
-  claim before price_list.check_discount(checked, _, _) { checked == costs.terms }
+  claim before fair_prices.check_discount(checked, _, _) { checked == costs.terms }
   claim (fails TooLong) == (price_list.build failed TooLong {})
 
   quantities = read_quantities(costs, asked)
@@ -186,7 +187,7 @@ fn run_list(costs: Sheet, asked: [Text], margin: Text?, discount: Text?) -> Answ
   off: Share? = if discount is some(text) { read_share("--discount", text) } else { none }
   rows = price_list.build(terms, quantities)
   if off is some(share) {
-    price_list.check_discount(costs.terms, rows, share) catch TooDeep(refusal) {
+    fair_prices.check_discount(costs.terms, rows, share) catch TooDeep(refusal) {
       fail too_deep(costs.terms, refusal)
     }
   }

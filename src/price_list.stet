@@ -1,8 +1,8 @@
 // Works out a list for a buyer, whose prices hold from a quantity up.
-import ./invoice { Invoicing, Money, Price, Total }
+import ./invoice { Price }
 import ./numbers { Count, rounded_up }
 import ./offer
-import ./pricing { Deal, Share, Terms, whole }
+import ./pricing { Deal, Terms }
 
 part proofs/price_list
 
@@ -17,7 +17,7 @@ pub const max_cartons = 2_000_000
 pub data TooLong {}
 
 // Whether a column that sells multiples of `unit` covers this quantity in `from..=to`.
-spec fn is_covered(quantity: Int, from: Int, to: Int, unit: Count) -> Bool {
+pub spec fn is_covered(quantity: Int, from: Int, to: Int, unit: Count) -> Bool {
   from <= quantity <= to and quantity % unit == 0
 }
 
@@ -35,7 +35,7 @@ pub fn Row.has_multiple_of(self, unit: Count) -> Bool {
 
 // Whether the price earns the margin on every covered quantity, and is our quote for one of them,
 // so that no lower printable price does.
-spec fn is_lowest(terms: Terms, price: Price, from: Int, to: Int, unit: Count) -> Bool {
+pub spec fn is_lowest(terms: Terms, price: Price, from: Int, to: Int, unit: Count) -> Bool {
   opaque
 
   (every quantity: Int {
@@ -114,13 +114,13 @@ fn price_onward(
 }
 
 // Whether the row's prices are the lowest that hold from this quantity to the end of the list.
-spec fn has_prices_for(terms: Terms, row: Row, from: Int, end: Int) -> Bool {
+pub spec fn has_prices_for(terms: Terms, row: Row, from: Int, end: Int) -> Bool {
   is_lowest(terms, row.any_quantity, from, end, 1)
     and is_lowest(terms, row.whole_cartons, from, end, terms.carton.pieces)
 }
 
 // Returns the row that goes above `next`, or the last row if that's none.
-fn price_row(terms: Terms, from: Count, next: Row?, end: Count) -> Row {
+pub fn price_row(terms: Terms, from: Count, next: Row?, end: Count) -> Row {
   proved require from <= end
   proved require if next is some(row) {
     from < row.from <= end and has_prices_for(terms, row, row.from, end)
@@ -140,7 +140,7 @@ fn price_row(terms: Terms, from: Count, next: Row?, end: Count) -> Row {
 }
 
 // Whether each row ends one piece before the next starts, and they run from `first` to `end`.
-spec fn run_between(rows: [Row], first: Int, end: Int) -> Bool {
+pub spec fn run_between(rows: [Row], first: Int, end: Int) -> Bool {
   rows.size > 0
     and rows[0].from == first
     and rows[rows.size - 1].to == end
@@ -258,114 +258,4 @@ pub proof fn listed_price_is_accepted(
 
   prove raised.is_enough_for(price, quantity)
   prove terms.is_enough_for(price, quantity)
-}
-
-// Whether `fair` is the highest printable amount that's at most the price less the discount.
-spec fn is_discounted(invoicing: Invoicing, fair: Total, price: Price, discount: Share) -> Bool {
-  tick = invoice.tick(invoicing.price_places)
-  exact = price.units * (10_000 - discount.units)
-  fair.units % tick == 0 and fair.units * 10_000 <= exact < (fair.units + tick) * 10_000
-}
-
-// Returns the price at the fair. It may round down to 0.
-pub fn discounted(invoicing: Invoicing, price: Price, discount: Share) -> Total {
-  claim is_discounted(invoicing, result, price, discount)
-  claim result <= price
-
-  tick = invoice.tick(invoicing.price_places)
-  units = price.units.mul_div(whole - discount.units, whole, :floor) else never
-  Money.units(units / tick * tick)
-}
-
-// From this quantity up, a price at the fair is below the lowest that earns the minimum margin.
-pub data TooDeep { from: Count, fair: Total, lowest: Price }
-
-// Whether the price at the fair is at least the lowest that holds on these quantities.
-spec fn has_room(
-  terms: Terms,
-  price: Price,
-  discount: Share,
-  from: Int,
-  end: Int,
-  unit: Count,
-) -> Bool {
-  opaque
-
-  any lowest: Price {
-    is_lowest(terms, lowest, from, end, unit)
-      and discounted(terms.invoicing, price, discount) >= lowest
-  }
-}
-
-fn check_price(terms: Terms, from: Count, price: Price, discount: Share, lowest: Price) {
-  claim fails == (discounted(terms.invoicing, price, discount) < lowest)
-
-  fair = discounted(terms.invoicing, price, discount)
-  if fair < lowest { fail TooDeep { from, fair, lowest } }
-}
-
-// Whether each price that the row shows has room for the discount, to the end of the list.
-spec fn row_has_room(terms: Terms, row: Row, discount: Share, end: Int) -> Bool {
-  pieces = terms.carton.pieces
-  has_room(terms, row.any_quantity, discount, row.from, end, 1)
-    and (covers_none(row.from, row.to, pieces)
-      or has_room(terms, row.whole_cartons, discount, row.from, end, pieces))
-}
-
-pub spec fn have_room(terms: Terms, rows: [Row], discount: Share) -> Bool {
-  every row in rows { row_has_room(terms, row, discount, rows[rows.size - 1].to) }
-}
-
-// Fails if a price at the fair would miss the minimum margin. `terms` are the sheet's own, and not
-// those that the rows were priced for.
-pub fn check_discount(terms: Terms, rows: [Row], discount: Share) {
-  proved require rows.is_empty() or run_between(rows, rows[0].from, rows[rows.size - 1].to)
-  claim if succeeds { have_room(terms, rows, discount) }
-  claim if fails TooDeep(_) { not have_room(terms, rows, discount) }
-
-  last = rows.last() else return
-  var next: Row? = none
-  for at, row in reverse rows {
-    invariant if next is some(later) {
-      later.from == rows[at].from and has_prices_for(terms, later, later.from, last.to)
-    }
-
-    lowest = price_row(terms, row.from, next, last.to)
-    proof room_is_above_lowest(
-      terms,
-      row.any_quantity,
-      discount,
-      lowest.any_quantity,
-      row.from,
-      last.to,
-      1,
-    )
-    proof room_is_above_lowest(
-      terms, row.whole_cartons, discount, lowest.whole_cartons, row.from, last.to,
-      terms.carton.pieces,
-    )
-    check_price(terms, row.from, row.any_quantity, discount, lowest.any_quantity)
-    if row.has_multiple_of(terms.carton.pieces) {
-      check_price(terms, row.from, row.whole_cartons, discount, lowest.whole_cartons)
-    }
-
-    next = lowest
-  }
-}
-
-// We never turn down a buyer who orders at the fair, and never go below the minimum margin for one.
-pub proof fn fair_price_is_accepted(
-  terms: Terms,
-  price: Price,
-  discount: Share,
-  from: Int,
-  end: Int,
-  unit: Count,
-  quantity: Count,
-) {
-  require has_room(terms, price, discount, from, end, unit), is_covered(quantity, from, end, unit)
-
-  spec fair = discounted(terms.invoicing, price, discount)
-  claim fair > 0 and terms.invoicing.can_print(fair) and terms.is_enough_for(fair, quantity)
-  claim if offer.judge(terms, quantity, fair) returns verdict { verdict.is_accepted }
 }

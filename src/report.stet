@@ -1,6 +1,7 @@
 // Puts deals into words and tables.
 import printf
 import unicode
+import ./fair_prices
 import ./figures { shows }
 import ./invoice { Money, Places, Price }
 import ./ladder { Collapse, Rung }
@@ -219,14 +220,14 @@ fn list_row(sheet: Sheet, row: Row) -> List<Text> {
 
 spec fn shows_fair(cell: Text, sheet: Sheet, price: Price, discount: Share) -> Bool {
   invoicing = sheet.terms.invoicing
-  shows_money(cell, price_list.discounted(invoicing, price, discount), invoicing.price_places)
+  shows_money(cell, fair_prices.discounted(invoicing, price, discount), invoicing.price_places)
 }
 
 fn fair_text(sheet: Sheet, price: Price, discount: Share) -> Text {
   claim shows_fair(result, sheet, price, discount)
 
   invoicing = sheet.terms.invoicing
-  invoice.printed(price_list.discounted(invoicing, price, discount), invoicing.price_places)
+  invoice.printed(fair_prices.discounted(invoicing, price, discount), invoicing.price_places)
 }
 
 // A list's row, with the price at the fair to the right of each price.

@@ -73,7 +73,7 @@ proof fn one_row_holds(rows: [Row], first: Int, end: Int, quantity: Int, size: I
 }
 
 // Each of the two earns the margin on the quantity that the other is our quote for.
-proof fn lowest_is_unique(terms: Terms, a: Price, b: Price, from: Int, to: Int, unit: Count) {
+pub proof fn lowest_is_unique(terms: Terms, a: Price, b: Price, from: Int, to: Int, unit: Count) {
   require is_lowest(terms, a, from, to, unit), is_lowest(terms, b, from, to, unit)
   claim a == b
 
@@ -85,25 +85,5 @@ proof fn lowest_is_unique(terms: Terms, a: Price, b: Price, from: Int, to: Int, 
     }
   } by {
     pricing.quote_is_least(terms, quote, price)
-  }
-}
-
-proof fn room_is_above_lowest(
-  terms: Terms,
-  price: Price,
-  discount: Share,
-  lowest: Price,
-  from: Int,
-  end: Int,
-  unit: Count,
-) {
-  require is_lowest(terms, lowest, from, end, unit)
-  claim has_room(terms, price, discount, from, end, unit)
-    == (discounted(terms.invoicing, price, discount) >= lowest)
-
-  prove every other: Price {
-    if is_lowest(terms, other, from, end, unit) { other == lowest }
-  } by {
-    lowest_is_unique(terms, lowest, other, from, end, unit)
   }
 }
