@@ -3,7 +3,7 @@
 import ./invoice { Invoicing, Money, Price, Total }
 import ./numbers { Count }
 import ./offer
-import ./price_list { Row, has_prices_for, is_covered, is_lowest, run_between }
+import ./price_list { Prices, Row, are_lowest, is_covered, is_lowest, run_between }
 import ./pricing { Share, Terms, whole }
 
 part proofs/fair_prices
@@ -41,11 +41,12 @@ spec fn is_at_least_lowest(terms: Terms, amount: Total, from: Int, end: Int, uni
 pub spec fn keeps_margin(terms: Terms, rows: [Row], discount: Share) -> Bool {
   every row in rows {
     end = rows[rows.size - 1].to
-    any_quantity = discounted(terms.invoicing, row.any_quantity, discount)
-    whole_cartons = discounted(terms.invoicing, row.whole_cartons, discount)
-    is_at_least_lowest(terms, any_quantity, row.from, end, 1)
-      and (price_list.covers_none(row.from, row.to, terms.carton.pieces)
-        or is_at_least_lowest(terms, whole_cartons, row.from, end, terms.carton.pieces))
+    fair = discounted(terms.invoicing, row.any_quantity, discount)
+    is_at_least_lowest(terms, fair, row.from, end, 1)
+      and if row.whole_cartons is some(price) {
+        in_cartons = discounted(terms.invoicing, price, discount)
+        is_at_least_lowest(terms, in_cartons, row.from, end, terms.carton.pieces)
+      }
   }
 }
 
@@ -64,20 +65,18 @@ pub fn check_discount(terms: Terms, rows: [Row], discount: Share) {
   claim if fails TooDeep(_) { not keeps_margin(terms, rows, discount) }
 
   end = rows.last()?.to else return
-  var next: Row? = none
+  var later: Prices? = none
   for at, row in reverse rows {
-    invariant if next is some(later) {
-      later.from == rows[at].from and has_prices_for(terms, later, later.from, end)
-    }
+    invariant if later is some(next) { next.from == rows[at].from and are_lowest(terms, next, end) }
 
-    lowest = price_list.price_row(terms, row.from, next, end)
+    lowest = price_list.prices_from(terms, row.from, later, end)
     proof comparing_with_lowest_decides(terms, lowest, end)
     check_price(terms, row.from, row.any_quantity, discount, lowest.any_quantity)
-    if row.has_multiple_of(terms.carton.pieces) {
-      check_price(terms, row.from, row.whole_cartons, discount, lowest.whole_cartons)
+    if row.whole_cartons is some(price) {
+      check_price(terms, row.from, price, discount, lowest.whole_cartons)
     }
 
-    next = lowest
+    later = lowest
   }
 }
 

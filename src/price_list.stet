@@ -6,9 +6,12 @@ import ./pricing { Deal, Terms }
 
 part proofs/price_list
 
-// Both prices hold from `from` to the end of the list, which is a whole number of cartons. So a row
-// has a price for whole cartons even if none of its own quantities fills them.
-pub data Row { from: Count, to: Count, any_quantity: Price, whole_cartons: Price }
+// Each column's lowest price that holds from this quantity to the end of the list. A list ends with
+// a whole carton, so both columns always have one.
+pub data Prices { from: Count, any_quantity: Price, whole_cartons: Price }
+
+// A row shows its price for whole cartons only if one of its own quantities fills them.
+pub data Row { from: Count, to: Count, any_quantity: Price, whole_cartons: Price? }
 
 // The furthest that a list may end.
 pub const max_pieces = 100_000_000
@@ -21,16 +24,16 @@ pub spec fn is_covered(quantity: Int, from: Int, to: Int, unit: Count) -> Bool {
   from <= quantity <= to and quantity % unit == 0
 }
 
-pub spec fn covers_none(from: Int, to: Int, unit: Count) -> Bool {
+spec fn covers_none(from: Int, to: Int, unit: Count) -> Bool {
   every quantity: Int { not is_covered(quantity, from, to, unit) }
 }
 
-pub fn Row.has_multiple_of(self, unit: Count) -> Bool {
-  claim result == not covers_none(@from, @to, unit)
+fn has_multiple(from: Count, to: Count, unit: Count) -> Bool {
+  claim result == not covers_none(from, to, unit)
 
-  last = @to / unit * unit
-  prove is_covered(last, @from, @to, unit) == (last >= @from)
-  last >= @from
+  last = to / unit * unit
+  prove is_covered(last, from, to, unit) == (last >= from)
+  last >= from
 }
 
 // Whether the price earns the margin on every covered quantity, and is our quote for one of them,
@@ -113,30 +116,42 @@ fn price_onward(
   max(own else price, price)
 }
 
-// Whether the row's prices are the lowest that hold from this quantity to the end of the list.
-pub spec fn has_prices_for(terms: Terms, row: Row, from: Int, end: Int) -> Bool {
-  is_lowest(terms, row.any_quantity, from, end, 1)
-    and is_lowest(terms, row.whole_cartons, from, end, terms.carton.pieces)
+pub spec fn are_lowest(terms: Terms, prices: Prices, end: Int) -> Bool {
+  is_lowest(terms, prices.any_quantity, prices.from, end, 1)
+    and is_lowest(terms, prices.whole_cartons, prices.from, end, terms.carton.pieces)
 }
 
-// Returns the row that goes above `next`, or the last row if that's none.
-pub fn price_row(terms: Terms, from: Count, next: Row?, end: Count) -> Row {
+// Given the prices from a `later` quantity, this only has to try the quantities below that one.
+pub fn prices_from(terms: Terms, from: Count, later: Prices?, end: Count) -> Prices {
   proved require from <= end
-  proved require if next is some(row) {
-    from < row.from <= end and has_prices_for(terms, row, row.from, end)
-  }
+  proved require if later is some(next) { from < next.from <= end and are_lowest(terms, next, end) }
+  claim if succeeds { result.from == from and are_lowest(terms, result, end) }
 
-  claim if succeeds {
-    result.from == from and has_prices_for(terms, result, from, end)
-  }
-
-  to = if next is some(row) { row.from - 1 } else { end }
-  Row {
+  to = if later is some(next) { next.from - 1 } else { end }
+  Prices {
     from,
-    to,
-    any_quantity: price_onward(terms, from, to, end, 1, next?.any_quantity),
-    whole_cartons: price_onward(terms, from, to, end, terms.carton.pieces, next?.whole_cartons),
+    any_quantity: price_onward(terms, from, to, end, 1, later?.any_quantity),
+    whole_cartons: price_onward(terms, from, to, end, terms.carton.pieces, later?.whole_cartons),
   }
+}
+
+// Whether the row starts where these prices do, and shows each one that it has a quantity for.
+spec fn shows(terms: Terms, row: Row, prices: Prices) -> Bool {
+  row.from == prices.from
+    and row.any_quantity == prices.any_quantity
+    and if covers_none(row.from, row.to, terms.carton.pieces) {
+      row.whole_cartons is none
+    } else {
+      row.whole_cartons == prices.whole_cartons
+    }
+}
+
+fn make_row(terms: Terms, prices: Prices, to: Count) -> Row {
+  claim result.to == to and shows(terms, result, prices)
+
+  Prices { from, any_quantity, whole_cartons } = prices
+  fills_cartons = has_multiple(from, to, terms.carton.pieces)
+  Row { from, to, any_quantity, whole_cartons: if fills_cartons { whole_cartons } else { none } }
 }
 
 // Whether each row ends one piece before the next starts, and they run from `first` to `end`.
@@ -152,11 +167,20 @@ spec fn rows_holding(rows: [Row], quantity: Int) -> Int {
   rows.count(row => row.from <= quantity <= row.to)
 }
 
+// Whether the prices that the row shows are the lowest that hold from this quantity to the end.
+spec fn has_prices_for(terms: Terms, row: Row, from: Int, end: Int) -> Bool {
+  is_lowest(terms, row.any_quantity, from, end, 1)
+    and if row.whole_cartons is some(price) {
+      is_lowest(terms, price, from, end, terms.carton.pieces)
+    }
+}
+
 // Whether every row starts at one of the quantities, and has the lowest prices for each of those
 // that it holds. So rows are only joined if they have the same prices.
 spec fn are_priced_for(terms: Terms, rows: [Row], quantities: [Count], end: Int) -> Bool {
   every row in rows {
     quantities.has(row.from)
+      and (row.whole_cartons is none) == covers_none(row.from, row.to, terms.carton.pieces)
       and has_prices_for(terms, row, row.from, end)
       and every quantity in quantities {
         if row.from <= quantity <= row.to { has_prices_for(terms, row, quantity, end) }
@@ -164,18 +188,27 @@ spec fn are_priced_for(terms: Terms, rows: [Row], quantities: [Count], end: Int)
   }
 }
 
-// Whether `a` is lower than `b` in one column, and no higher in the other.
-spec fn is_cheaper(a: Row, b: Row) -> Bool {
-  a.any_quantity <= b.any_quantity
-    and a.whole_cartons <= b.whole_cartons
-    and (a.any_quantity < b.any_quantity or a.whole_cartons < b.whole_cartons)
+// Whether `row` is lower than `above` in one column, and no higher in the other. A price for whole
+// cartons counts even where it isn't shown.
+spec fn is_cheaper(terms: Terms, row: Row, above: Row, end: Int) -> Bool {
+  opaque
+
+  any low: Prices, high: Prices {
+    shows(terms, row, low)
+      and shows(terms, above, high)
+      and are_lowest(terms, low, end)
+      and are_lowest(terms, high, end)
+      and low.any_quantity <= high.any_quantity
+      and low.whole_cartons <= high.whole_cartons
+      and (low.any_quantity < high.any_quantity or low.whole_cartons < high.whole_cartons)
+  }
 }
 
-spec fn prices_fall(rows: [Row]) -> Bool {
-  every at in 1..rows.size { is_cheaper(rows[at], rows[at - 1]) }
+spec fn prices_fall(terms: Terms, rows: [Row], end: Int) -> Bool {
+  every at in 1..rows.size { is_cheaper(terms, rows[at], rows[at - 1], end) }
 }
 
-fn has_same_prices(a: Row, b: Row) -> Bool {
+fn are_same(a: Prices, b: Prices) -> Bool {
   a.any_quantity == b.any_quantity and a.whole_cartons == b.whole_cartons
 }
 
@@ -185,21 +218,32 @@ fn price_rows(terms: Terms, starts: [Count], end: Count) -> List<Row> {
   proved require every at in 0..starts.size, earlier in 0..at { starts[earlier] < starts[at] }
   claim if succeeds { run_between(result, starts[0], end) }
   claim if succeeds { are_priced_for(terms, result, starts, end) }
-  claim if succeeds { prices_fall(result) }
+  claim if succeeds { prices_fall(terms, result, end) }
 
-  var rows = List<Row>()
+  var rows = List<Row>(), later: Prices? = none
   for at, from in reverse starts {
-    invariant rows.is_empty() == (at == starts.size)
+    invariant rows.is_empty() == (at == starts.size) and rows.is_empty() == (later is none)
     invariant if at < starts.size { run_back_between(rows, starts[at], end) }
-    invariant are_priced_for(terms, rows, starts, end)
-    invariant every done in 1..rows.size { is_cheaper(rows[done - 1], rows[done]) }
-
-    row = price_row(terms, from, rows.last(), end)
-    if rows.last() is some(next) and has_same_prices(row, next) {
-      rows[rows.size - 1].from = from
-    } else {
-      rows.push(row)
+    invariant if later is some(next) {
+      are_lowest(terms, next, end) and shows(terms, rows[rows.size - 1], next)
     }
+
+    invariant are_priced_for(terms, rows, starts, end)
+    invariant every done in 1..rows.size { is_cheaper(terms, rows[done - 1], rows[done], end) }
+
+    prices = prices_from(terms, from, later, end)
+    if later is some(next) {
+      if are_same(prices, next) {
+        proof joined_row_stands_in(terms, rows[rows.size - 1], next, prices, end)
+        _ = rows.pop()  // The new row takes its place and its quantities.
+      } else {
+        proof new_row_is_dearer(terms, rows[rows.size - 1], next, prices, end)
+      }
+    }
+
+    to = if rows.last() is some(below) { below.from - 1 } else { end }
+    rows.push(make_row(terms, prices, to))
+    later = prices
   }
 
   rows.reversed()
@@ -216,7 +260,7 @@ pub fn build(terms: Terms, quantities: [Count]) -> List<Row> {
   }
 
   claim if succeeds { are_priced_for(terms, result, quantities, last) }
-  claim if succeeds { prices_fall(result) }
+  claim if succeeds { prices_fall(terms, result, last) }
 
   largest = quantities.max() else return []
   end = list_end(terms, largest)

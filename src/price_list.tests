@@ -61,7 +61,10 @@ test "a dearer band in the last carton raises every row above it, and they're jo
 
 test "rows that share just one price stay apart" {
   expect build(plain, [500, 1000, 1001]).map(row => (row.any_quantity, row.whole_cartons))
-    == [(0.0965, 0.05), (0.0686, 0.05), (0.0686, 0.0361)]
+    == [(0.0965, none), (0.0686, 0.05), (0.0686, 0.0361)]
+
+  // The first row fills no carton, so it doesn't show the price that it shares with the second.
+  expect prices_from(plain, 500, none, 4000).whole_cartons == 0.05
 }
 
 test "a list may end right at either limit" {

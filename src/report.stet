@@ -3,7 +3,7 @@ import printf
 import unicode
 import ./fair_prices
 import ./figures { shows }
-import ./invoice { Money, Places, Price }
+import ./invoice { Invoicing, Money, Places, Price }
 import ./ladder { Collapse, Rung }
 import ./numbers { Cost }
 import ./offer { Verdict }
@@ -78,8 +78,9 @@ fn heading(sheet: Sheet) -> Text {
     + "{rate_text(sheet.terms.rates.worst)} CNY to the {currency_text(sheet)}.\n"
 }
 
-fn aligned(rows: [List<Text>]) -> Text {
-  unicode.format_table(rows, List.filled(rows[0].size, unicode.Align.right))
+fn tabulate(headings: [Text], take rows: List<List<Text>>) -> Text {
+  rows.insert(0, headings)
+  unicode.format_table(rows, List.filled(headings.size, unicode.Align.right))
 }
 
 fn deal_row(sheet: Sheet, deal: Deal) -> List<Text> {
@@ -106,22 +107,23 @@ fn deal_row(sheet: Sheet, deal: Deal) -> List<Text> {
 }
 
 fn deal_table(sheet: Sheet, deals: [Deal]) -> Text {
-  var rows: List<List<Text>> = [
-    [
-      "Quantity",
-      "Cartons",
-      "Charged kg",
-      "Freight CNY",
-      "Cost CNY",
-      "Price",
-      "Total",
-      "Margin",
-      "At {rate_text(sheet.terms.rates.best)}",
-    ],
+  headings: List<Text> = [
+    "Quantity",
+    "Cartons",
+    "Charged kg",
+    "Freight CNY",
+    "Cost CNY",
+    "Price",
+    "Total",
+    "Margin",
+    "At {rate_text(sheet.terms.rates.best)}",
   ]
-  for deal in deals { rows.push(deal_row(sheet, deal)) }
-  aligned(rows)
+  tabulate(headings, deals.map(deal => deal_row(sheet, deal)))
 }
+
+const collapse_headings: List<Text> = [
+  "Price", "Quoted for", "First at", "Margin", "Worst at", "Margin", "Needs", "Collapses",
+]
 
 fn collapse_row(sheet: Sheet, quote: Deal, collapse: Collapse) -> List<Text> {
   claim if succeeds {
@@ -148,14 +150,12 @@ fn collapse_row(sheet: Sheet, quote: Deal, collapse: Collapse) -> List<Text> {
 }
 
 fn collapse_table(sheet: Sheet, rungs: [Rung]) -> Text {
-  var rows: List<List<Text>> = [
-    ["Price", "Quoted for", "First at", "Margin", "Worst at", "Margin", "Needs", "Collapses"],
-  ]
+  var rows = List<List<Text>>()
   for rung in rungs {
     if rung.collapse is some(collapse) { rows.push(collapse_row(sheet, rung.quote, collapse)) }
   }
 
-  aligned(rows)
+  tabulate(collapse_headings, rows)
 }
 
 const all_clear = "Each was tried up to the next rung, and the top one up to twice its cartons.\n"
@@ -197,73 +197,72 @@ pub fn counteroffer(sheet: Sheet, verdict: Verdict) -> Text {
     + suggestions(sheet, verdict)
 }
 
-fn list_row(sheet: Sheet, row: Row) -> List<Text> {
-  claim result is [from, to, any_quantity, whole_cartons]
-    and from.bytes == decimal_with_commas(row.from)
-    and to.bytes == decimal_with_commas(row.to)
-    and shows_money(any_quantity, row.any_quantity, sheet.terms.invoicing.price_places)
-    and if not price_list.covers_none(row.from, row.to, sheet.terms.carton.pieces) {
-      shows_money(whole_cartons, row.whole_cartons, sheet.terms.invoicing.price_places)
-    } else {
-      whole_cartons == "-"
-    }
-
-  places = sheet.terms.invoicing.price_places
-  has_whole_cartons = row.has_multiple_of(sheet.terms.carton.pieces)
-  [
-    row.from.with_commas(),
-    row.to.with_commas(),
-    invoice.printed(row.any_quantity, places),
-    if has_whole_cartons { invoice.printed(row.whole_cartons, places) } else { "-" },
-  ]
+spec fn shows_listed(cell: Text, invoicing: Invoicing, listed: Price?) -> Bool {
+  price = listed else return cell == "-"
+  shows_money(cell, price, invoicing.price_places)
 }
 
-spec fn shows_fair(cell: Text, sheet: Sheet, price: Price, discount: Share) -> Bool {
-  invoicing = sheet.terms.invoicing
+fn listed_text(invoicing: Invoicing, listed: Price?) -> Text {
+  claim shows_listed(result, invoicing, listed)
+
+  price = listed else return "-"
+  invoice.printed(price, invoicing.price_places)
+}
+
+spec fn shows_fair(cell: Text, invoicing: Invoicing, listed: Price?, discount: Share) -> Bool {
+  price = listed else return cell == "-"
   shows_money(cell, fair_prices.discounted(invoicing, price, discount), invoicing.price_places)
 }
 
-fn fair_text(sheet: Sheet, price: Price, discount: Share) -> Text {
-  claim shows_fair(result, sheet, price, discount)
+fn fair_text(invoicing: Invoicing, listed: Price?, discount: Share) -> Text {
+  claim shows_fair(result, invoicing, listed, discount)
 
-  invoicing = sheet.terms.invoicing
+  price = listed else return "-"
   invoice.printed(fair_prices.discounted(invoicing, price, discount), invoicing.price_places)
 }
 
-// A list's row, with the price at the fair to the right of each price.
-fn fair_row(sheet: Sheet, row: Row, discount: Share) -> List<Text> {
-  claim result is [from, to, any_quantity, any_at_fair, whole_cartons, whole_at_fair]
-    and list_row(sheet, row) == [from, to, any_quantity, whole_cartons]
-    and shows_fair(any_at_fair, sheet, row.any_quantity, discount)
-    and if not price_list.covers_none(row.from, row.to, sheet.terms.carton.pieces) {
-      shows_fair(whole_at_fair, sheet, row.whole_cartons, discount)
-    } else {
-      whole_at_fair == "-"
-    }
+const list_headings: List<Text> = ["From", "To", "Any quantity", "Whole cartons"]
 
-  var cells = list_row(sheet, row)
-  has_whole_cartons = row.has_multiple_of(sheet.terms.carton.pieces)
-  cells.insert(3, fair_text(sheet, row.any_quantity, discount))
-  cells.push(if has_whole_cartons { fair_text(sheet, row.whole_cartons, discount) } else { "-" })
-  cells
+fn list_row(invoicing: Invoicing, row: Row) -> List<Text> {
+  claim result is [from, to, any_quantity, whole_cartons]
+    and from.bytes == decimal_with_commas(row.from)
+    and to.bytes == decimal_with_commas(row.to)
+    and shows_listed(any_quantity, invoicing, row.any_quantity)
+    and shows_listed(whole_cartons, invoicing, row.whole_cartons)
+
+  [
+    row.from.with_commas(),
+    row.to.with_commas(),
+    listed_text(invoicing, row.any_quantity),
+    listed_text(invoicing, row.whole_cartons),
+  ]
 }
 
-fn list_table(sheet: Sheet, rows: [Row], discount: Share?) -> Text {
-  var cells = List<List<Text>>()
-  if discount is some(share) {
-    cells.push(["From", "To", "Any quantity", "At the fair", "Whole cartons", "At the fair"])
-    for row in rows { cells.push(fair_row(sheet, row, share)) }
-  } else {
-    cells.push(["From", "To", "Any quantity", "Whole cartons"])
-    for row in rows { cells.push(list_row(sheet, row)) }
-  }
+const fair_headings: List<Text> = [
+  "From", "To", "Any quantity", "At the fair", "Whole cartons", "At the fair",
+]
 
-  aligned(cells)
+// A list's row, with the price at the fair to the right of each price.
+fn fair_row(invoicing: Invoicing, row: Row, discount: Share) -> List<Text> {
+  claim result is [from, to, any_quantity, any_at_fair, whole_cartons, whole_at_fair]
+    and list_row(invoicing, row) == [from, to, any_quantity, whole_cartons]
+    and shows_fair(any_at_fair, invoicing, row.any_quantity, discount)
+    and shows_fair(whole_at_fair, invoicing, row.whole_cartons, discount)
+
+  [from, to, any_quantity, whole_cartons] = list_row(invoicing, row) else never
+  any_at_fair = fair_text(invoicing, row.any_quantity, discount)
+  whole_at_fair = fair_text(invoicing, row.whole_cartons, discount)
+  [from, to, any_quantity, any_at_fair, whole_cartons, whole_at_fair]
+}
+
+fn list_table(invoicing: Invoicing, rows: [Row], discount: Share?) -> Text {
+  percent = discount else return tabulate(list_headings, rows.map(row => list_row(invoicing, row)))
+  tabulate(fair_headings, rows.map(row => fair_row(invoicing, row, percent)))
 }
 
 fn fair_line(discount: Share?) -> Text {
-  share = discount else return ""
-  "Order at the fair for {share.text().without_trailing_zeros()}% off.\n"
+  percent = discount else return ""
+  "Order at the fair for {percent.text().without_trailing_zeros()}% off.\n"
 }
 
 // This is handed to the buyer, so it mustn't show our costs, shares or exchange rates.
@@ -272,7 +271,7 @@ pub fn list(sheet: Sheet, rows: [Row], discount: Share?) -> Text {
   decimals = invoicing.total_places.with_noun("decimal", "decimals")
   title(sheet)
     + "Packed {sheet.terms.carton.pieces.with_commas()} to a carton. Prices include freight.\n\n"
-    + "{list_table(sheet, rows, discount)}\n{fair_line(discount)}"
+    + "{list_table(invoicing, rows, discount)}\n{fair_line(discount)}"
     + "Totals are rounded {invoicing.rounding.word} to {decimals}. "
     + "For other quantities, please ask.\n"
 }

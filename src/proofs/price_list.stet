@@ -1,4 +1,5 @@
-// Why a price that's raised as each quantity is tried is the lowest for them all.
+// Why a price that's raised as each quantity is tried is the lowest for them all, and why joined
+// rows keep the right prices and quantities.
 part of price_list
 
 // As `run_between`, for rows that are still last first.
@@ -59,6 +60,38 @@ proof fn ranges_join(
   claim is_lowest(terms, max(own else later, later), from, end, unit)
 }
 
+// Prices that hold from an earlier quantity are no lower, so if they differ, they're dearer.
+proof fn new_row_is_dearer(terms: Terms, below: Row, next: Prices, prices: Prices, end: Int) {
+  require are_lowest(terms, prices, end), are_lowest(terms, next, end), shows(terms, below, next)
+  require prices.from < next.from, not are_same(prices, next)
+  claim every row: Row {
+    if shows(terms, row, prices) { is_cheaper(terms, below, row, end) }
+  }
+
+  wider_is_no_lower(terms, prices.from, next.from, end, 1)
+  wider_is_no_lower(terms, prices.from, next.from, end, terms.carton.pieces)
+}
+
+// A row that takes the place of one with the same prices is as dear as that one was, and has the
+// lowest prices for its quantities too.
+proof fn joined_row_stands_in(terms: Terms, replaced: Row, next: Prices, prices: Prices, end: Int) {
+  require are_lowest(terms, prices, end), are_lowest(terms, next, end), shows(terms, replaced, next)
+  require are_same(prices, next)
+  claim every below: Row, row: Row {
+    if is_cheaper(terms, below, replaced, end) and shows(terms, row, prices) {
+      is_cheaper(terms, below, row, end)
+    }
+  }
+
+  claim if replaced.whole_cartons is none {
+    every from in replaced.from..=replaced.to {
+      is_lowest(terms, prices.whole_cartons, from, end, terms.carton.pieces)
+    }
+  }
+
+  lowest_is_unique(terms, next.from, end, terms.carton.pieces)
+}
+
 proof fn order_is_ignored(terms: Terms, rows: [Row], these: [Count], those: [Count], end: Int) {
   require are_priced_for(terms, rows, these, end)
   require every quantity: Count { these.has(quantity) == those.has(quantity) }
@@ -72,10 +105,14 @@ proof fn one_row_holds(rows: [Row], first: Int, end: Int, quantity: Int, size: I
   if size > 1 { one_row_holds(rows, first, end, quantity, size - 1) }
 }
 
-// Each of the two earns the margin on the quantity that the other is our quote for.
-pub proof fn lowest_is_unique(terms: Terms, a: Price, b: Price, from: Int, to: Int, unit: Count) {
-  require is_lowest(terms, a, from, to, unit), is_lowest(terms, b, from, to, unit)
-  claim a == b
+// The price for the wider range earns the margin on the quantity that the other is our quote for.
+proof fn wider_is_no_lower(terms: Terms, wide_from: Int, from: Int, to: Int, unit: Count) {
+  require wide_from <= from
+  claim every wide: Price, narrow: Price {
+    if is_lowest(terms, wide, wide_from, to, unit) and is_lowest(terms, narrow, from, to, unit) {
+      wide >= narrow
+    }
+  }
 
   prove every quote: Deal, price: Price {
     if terms.is_quote(quote)
@@ -86,4 +123,12 @@ pub proof fn lowest_is_unique(terms: Terms, a: Price, b: Price, from: Int, to: I
   } by {
     pricing.quote_is_least(terms, quote, price)
   }
+}
+
+pub proof fn lowest_is_unique(terms: Terms, from: Int, to: Int, unit: Count) {
+  claim every a: Price, b: Price {
+    if is_lowest(terms, a, from, to, unit) and is_lowest(terms, b, from, to, unit) { a == b }
+  }
+
+  wider_is_no_lower(terms, from, from, to, unit)
 }
