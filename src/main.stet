@@ -2,6 +2,7 @@
 import cli
 import io
 import system
+import ./bad_input { BadInput }
 import ./fair_prices { TooDeep }
 import ./figures
 import ./invoice { Money }
@@ -11,7 +12,7 @@ import ./offer { Unprintable }
 import ./price_list { TooLong }
 import ./pricing { Share, Shares, Terms }
 import ./report
-import ./sheet { Mistake, Sheet }
+import ./sheet { Sheet, spells_share }
 
 // Prices tiny goods so that cartons, freight and rounding don't eat the margin.
 type Command =
@@ -35,91 +36,78 @@ const exit_refused: u8 = 1
 const exit_bad_input: u8 = 2
 const exit_output_lost: u8 = 3
 
-data BadInput { message: Text }
 data Answer { text: Text, exit_code: u8 = 0 }
 
 fn read_sheet(file: cli.File) -> Sheet {
-  sheet.parse(io.read_text(file.path())) catch Mistake { line, message } {
-    place = if line is some(number) { "{file}:{number}" } else { "{file}" }
-    fail BadInput { message: "{place}: {message}" }
-  }
+  text = io.read_text(file.path()) catch error { fail BadInput.unreadable(error) }
+  sheet.parse(text) catch mistake { fail BadInput.sheet("{file}", mistake) }
 }
 
 fn read_quantity(text: Str) -> Count {
   claim if succeeds { figures.spells_count(text.bytes, result) }
 
-  figures.parse_count(text)
-    else fail BadInput { message: "a quantity must be a whole number above 0, not \"{text}\"" }
-}
-
-fn bad_price(costs: Sheet, text: Str) -> BadInput {
-  places = costs.terms.invoicing.price_places
-  decimals = places.with_noun("decimal", "decimals")
-  rule = if text.has(',') {
-    "a comma can't stand for the point. Write the price without commas, or exactly as it's "
-      + "printed, with {decimals}, as in {invoice.printed(1234, places)}"
-  } else {
-    "the price must be a number above 0 with up to {decimals}"
-  }
-
-  BadInput { message: "{rule}, not \"{text}\"" }
+  figures.parse_count(text) else fail BadInput.quantity(text)
 }
 
 // Whether these are the quantities as they were typed, or the sheet's own if none was.
-spec fn are_asked_for(counts: [Count], costs: Sheet, asked: [Text]) -> Bool {
-  if asked.is_empty() { return counts == costs.ladder }
+spec fn are_asked_for(counts: [Count], sheet: Sheet, asked: [Text]) -> Bool {
+  if asked.is_empty() { return counts == sheet.ladder }
   counts.size == asked.size
     and every at, text in asked { figures.spells_count(text.bytes, counts[at]) }
 }
 
-fn read_quantities(costs: Sheet, asked: [Text]) -> List<Count> {
-  if asked.is_empty() { costs.ladder } else { asked.map(read_quantity) }
+fn read_quantities(sheet: Sheet, asked: [Text]) -> List<Count> {
+  if asked.is_empty() { sheet.ladder } else { asked.map(read_quantity) }
 }
 
-fn run_ladder(costs: Sheet, asked: [Text]) -> Answer {
+fn run_ladder(sheet: Sheet, asked: [Text]) -> Answer {
   // The ladder is built on this sheet, for the quantities as they were typed.
   claim before ladder.build(terms, counts) {
-    terms == costs.terms and are_asked_for(counts, costs, asked)
+    terms == sheet.terms and are_asked_for(counts, sheet, asked)
   }
 
   claim if succeeds {
-    any ladder.build(_, _) returned rungs { report.ladder(costs, rungs) returned result.text }
+    any ladder.build(_, _) returned rungs { report.ladder(sheet, rungs) returned result.text }
   }
 
-  claim (fails TooManyCartons) == (ladder.build failed TooManyCartons { .. })
+  claim (fails BadInput.too_many_cartons(_)) == (ladder.build failed TooManyCartons { .. })
 
-  quantities = read_quantities(costs, asked)
-  Answer { text: report.ladder(costs, ladder.build(costs.terms, quantities)) }
+  quantities = read_quantities(sheet, asked)
+  rungs = ladder.build(sheet.terms, quantities) catch TooManyCartons { largest } {
+    fail BadInput.too_many_cartons(largest)
+  }
+
+  Answer { text: report.ladder(sheet, rungs) }
 }
 
-fn run_offer(costs: Sheet, quantity: Count, price_text: Str) -> Answer {
+fn run_offer(sheet: Sheet, quantity: Count, price_text: Str) -> Answer {
   // The report and the exit code come from the verdict on this sheet, for the price as it was
   // typed.
   claim if succeeds {
     any offer.judge(terms, count, offered) returned judged {
-      terms == costs.terms
+      terms == sheet.terms
         and count == quantity
         and figures.shows(price_text.bytes, offered.units, Money.places)
         and terms.invoicing.parse_price(price_text) == offered
-        and report.counteroffer(costs, judged) returned result.text
+        and report.counteroffer(sheet, judged) returned result.text
         and result.exit_code == if terms.earns_enough(judged.offer) { 0 } else { 1 }
     }
   }
 
-  price = costs.terms.invoicing.parse_price(price_text) else fail bad_price(costs, price_text)
-  verdict = offer.judge(costs.terms, quantity, price) catch Unprintable {} {
-    fail bad_price(costs, price_text)
+  invoicing = sheet.terms.invoicing
+  price = invoicing.parse_price(price_text) else fail BadInput.price(price_text, invoicing)
+  verdict = offer.judge(sheet.terms, quantity, price) catch Unprintable {} {
+    fail BadInput.price(price_text, invoicing)
   }
 
   Answer {
-    text: report.counteroffer(costs, verdict),
+    text: report.counteroffer(sheet, verdict),
     exit_code: if verdict.is_accepted { 0 } else { exit_refused },
   }
 }
 
 fn read_share(option: Str, text: Str) -> Share {
-  sheet.parse_share(text)
-    else fail BadInput { message: "{option} must be {sheet.share_form}, not \"{text}\"" }
+  sheet.parse_share(text) else fail BadInput.share(option, text)
 }
 
 // Returns the terms with the margin from `--margin` as their minimum.
@@ -131,77 +119,66 @@ fn with_margin(terms: Terms, text: Str) -> Terms {
 
   Shares { commission, min_margin } = terms.shares
   margin = read_share("--margin", text)
-  if margin < min_margin {
-    fail BadInput { message: "--margin can't be below the sheet's min-margin of {min_margin}%" }
-  }
-
-  if commission + margin >= 100 {
-    fail BadInput { message: "commission and --margin must add up to less than 100%" }
-  }
-
+  if margin < min_margin { fail BadInput.margin_too_low(min_margin) }
+  if commission + margin >= 100 { fail BadInput.margin_too_high }
   Terms { ..terms, shares: Shares { commission, min_margin: margin } }
 }
 
-fn too_deep(terms: Terms, refusal: TooDeep) -> BadInput {
-  places = terms.invoicing.price_places
-  BadInput {
-    message: "--discount gives a price of {invoice.printed(refusal.fair, places)} from "
-      + "{refusal.from.with_commas()} pieces, but the sheet's min-margin of "
-      + "{terms.shares.min_margin}% needs {invoice.printed(refusal.lowest, places)}. "
-      + "Lower --discount or raise --margin.",
-  }
-}
-
-fn run_list(costs: Sheet, asked: [Text], margin: Text?, discount: Text?) -> Answer {
+fn run_list(sheet: Sheet, asked: [Text], margin: Text?, discount: Text?) -> Answer {
   // The list is built on this sheet, for the quantities and the margin as they were typed.
   claim before price_list.build(listed, counts) {
-    are_asked_for(counts, costs, asked)
-      and price_list.only_raises_margin(listed, costs.terms)
+    are_asked_for(counts, sheet, asked)
+      and price_list.only_raises_margin(listed, sheet.terms)
       and if margin is some(text) {
-        sheet.spells_share(text.bytes, listed.shares.min_margin)
+        spells_share(text.bytes, listed.shares.min_margin)
       } else {
-        listed == costs.terms
+        listed == sheet.terms
       }
   }
 
   claim if succeeds {
-    any price_list.build(_, _) returned rows { report.list(costs, rows, _) returned result.text }
+    any price_list.build(_, _) returned rows { report.list(sheet, rows, _) returned result.text }
   }
 
   // Prices at the fair are for the discount as it was typed, and keep the sheet's own margin.
   claim before report.list(_, rows, shown) {
     if discount is some(text) {
       shown is some(share)
-        and sheet.spells_share(text.bytes, share)
-        and fair_prices.keeps_margin(costs.terms, rows, share)
+        and spells_share(text.bytes, share)
+        and fair_prices.keeps_margin(sheet.terms, rows, share)
     } else {
       shown is none
     }
   }
 
-  claim before fair_prices.check_discount(checked, _, _) { checked == costs.terms }
-  claim (fails TooLong) == (price_list.build failed TooLong {})
+  claim before fair_prices.check_discount(checked, _, _) { checked == sheet.terms }
+  claim (fails BadInput.list_too_long) == (price_list.build failed TooLong {})
 
-  quantities = read_quantities(costs, asked)
-  terms = if margin is some(text) { with_margin(costs.terms, text) } else { costs.terms }
+  quantities = read_quantities(sheet, asked)
+  terms = if margin is some(text) { with_margin(sheet.terms, text) } else { sheet.terms }
   off: Share? = if discount is some(text) { read_share("--discount", text) } else { none }
-  rows = price_list.build(terms, quantities)
+  rows = price_list.build(terms, quantities) catch TooLong {} { fail BadInput.list_too_long }
   if off is some(share) {
-    fair_prices.check_discount(costs.terms, rows, share) catch TooDeep(refusal) {
-      fail too_deep(costs.terms, refusal)
+    fair_prices.check_discount(sheet.terms, rows, share) catch TooDeep(refusal) {
+      fail BadInput.discount_too_deep(refusal, sheet.terms)
     }
   }
 
-  Answer { text: report.list(costs, rows, off) }
+  Answer { text: report.list(sheet, rows, off) }
 }
 
-fn run(command: Command) -> Answer {
+fn dispatch(command: Command) -> Answer {
   match command {
     :ladder(file, quantities) => run_ladder(read_sheet(file), quantities)
     :offer(file, quantity, price) => run_offer(read_sheet(file), read_quantity(quantity), price)
     :list(file, quantities, options) =>
       run_list(read_sheet(file), quantities, options.margin, options.discount)
   }
+}
+
+// Any sum or product in any command may be too large.
+fn run(command: Command) -> Answer {
+  dispatch(command) catch TooLarge {} { fail BadInput.order_too_large }
 }
 
 fn complain(exit_code: u8, message: Str) -> u8 {
@@ -223,19 +200,6 @@ fn main() -> u8 {
     return print(Answer { text: e.help.map(line => "{line}\n").join("") })
   }
 
-  answer = run(command) catch e {
-    return complain(exit_bad_input, match e {
-      BadInput(bad) => bad.message
-      io.Error(unreadable) => "{unreadable}"
-      TooManyCartons(refusal) =>
-        "{refusal.largest.with_commas()} pieces is too large for a ladder, which takes up to "
-          + "{ladder.max_cartons.with_commas()} cartons. Put spaces between quantities."
-      TooLong(_) => "this list would end past {price_list.max_pieces.with_commas()} pieces or "
-        + "{price_list.max_cartons.with_commas()} cartons. "
-        + "A list ends at twice the cartons that its largest quantity needs."
-      TooLarge(_) => "this order's figures are too large to work out exactly"
-    })
-  }
-
+  answer = run(command) catch bad { return complain(exit_bad_input, bad.message()) }
   print(answer)
 }

@@ -22,8 +22,8 @@ test "any terms give a ladder or are too large, and never panic" (
   a: FewPieces,
   b: FewPieces,
 ) {
-  costs = Sheet { item: "Snap", currency: "USD", terms, ladder: [a, b] }
-  text = ladder(costs, build(terms, costs.ladder)) catch TooLarge {} { return }
+  sheet = Sheet { item: "Snap", currency: "USD", terms, ladder: [a, b] }
+  text = ladder(sheet, build(terms, sheet.ladder)) catch TooLarge {} { return }
   expect text.contains("Each price is for its exact quantity.")
 }
 
@@ -31,11 +31,11 @@ test "on any terms, our quote is accepted and one tick less is refused" (
   terms: Terms,
   quantity: Count,
 ) {
-  costs = Sheet { item: "Snap", currency: "USD", terms, ladder: [] }
+  sheet = Sheet { item: "Snap", currency: "USD", terms, ladder: [] }
   ours = terms.quote(quantity) catch TooLarge {} { return }
   (ticks_less, answer) = each((0, "ACCEPT"), (1, "REFUSE"))
   less = Money.units(ticks_less * invoice.tick(terms.invoicing.price_places))
   price = invoice.Price.of(ours.price - less) else return
-  text = counteroffer(costs, offer.judge(terms, quantity, price)) catch TooLarge {} { return }
+  text = counteroffer(sheet, offer.judge(terms, quantity, price)) catch TooLarge {} { return }
   expect text.contains("{answer} {quantity.with_commas()} at ")
 }
