@@ -3,7 +3,7 @@
 import ./invoice { Invoicing, Money, Price, Total }
 import ./numbers { Count }
 import ./offer
-import ./price_list { Prices, Row, are_lowest, is_covered, is_lowest, run_between }
+import ./price_list { Prices, Row, are_lowest, is_covered, is_lowest }
 import ./pricing { Share, Terms, whole }
 
 part proofs/fair_prices
@@ -60,7 +60,7 @@ fn check_price(terms: Terms, from: Count, price: Price, discount: Share, lowest:
 // Fails if a price at the fair would miss the minimum margin. `terms` are the sheet's own, and not
 // those that the rows were priced for.
 pub fn check_discount(terms: Terms, rows: [Row], discount: Share) {
-  proved require rows.is_empty() or run_between(rows, rows[0].from, rows[rows.size - 1].to)
+  proved require price_list.are_consecutive(rows)
   claim if succeeds { keeps_margin(terms, rows, discount) }
   claim if fails TooDeep(_) { not keeps_margin(terms, rows, discount) }
 

@@ -1,5 +1,4 @@
 import ./price_list { build }
-import ./pricing { Shares }
 import ./samples { plain }
 
 test "a price at the fair is rounded down, once" {
@@ -9,10 +8,6 @@ test "a price at the fair is rounded down, once" {
   expect discounted(plain.invoicing, 0.0183, 0.01) == 0.0182
   expect discounted(plain.invoicing, 0.0183, 99.99) == 0
   expect discounted(plain.invoicing, 9_000_000_000_000, 2.5) == 8_775_000_000_000
-}
-
-fn for_margin(min_margin: Share) -> Terms {
-  Terms { ..plain, shares: Shares { ..plain.shares, min_margin } }
 }
 
 test "a discount may reach our lowest price, and go no further" {
@@ -37,5 +32,5 @@ test "a list at the minimum margin has no room for a discount" {
   rows = build(plain, [500, 1000, 5000])
   expect check_discount(plain, rows, 0) succeeds
   expect check_discount(plain, rows, 0.01) fails TooDeep { .. }
-  expect check_discount(plain, build(for_margin(25), [500, 1000, 5000]), 10) succeeds
+  expect check_discount(plain, build(plain.with_margin(25), [500, 1000, 5000]), 10) succeeds
 }

@@ -2,6 +2,7 @@
 import cli
 import io
 import system
+import ./arguments { are_asked_for }
 import ./bad_input { BadInput }
 import ./fair_prices { TooDeep }
 import ./figures
@@ -9,10 +10,10 @@ import ./invoice { Money }
 import ./ladder { TooManyCartons }
 import ./numbers { Count, TooLarge }
 import ./offer { Unprintable }
-import ./price_list { TooLong }
-import ./pricing { Share, Shares, Terms }
+import ./price_list { Row, TooLong }
+import ./pricing { Share, Terms }
 import ./report
-import ./sheet { Sheet, spells_share }
+import ./sheet { Sheet }
 
 // Prices tiny goods so that cartons, freight and rounding don't eat the margin.
 type Command =
@@ -43,23 +44,6 @@ fn read_sheet(file: cli.File) -> Sheet {
   sheet.parse(text) catch mistake { fail BadInput.sheet("{file}", mistake) }
 }
 
-fn read_quantity(text: Str) -> Count {
-  claim if succeeds { figures.spells_count(text.bytes, result) }
-
-  figures.parse_count(text) else fail BadInput.quantity(text)
-}
-
-// Whether these are the quantities as they were typed, or the sheet's own if none was.
-spec fn are_asked_for(counts: [Count], sheet: Sheet, asked: [Text]) -> Bool {
-  if asked.is_empty() { return counts == sheet.ladder }
-  counts.size == asked.size
-    and every at, text in asked { figures.spells_count(text.bytes, counts[at]) }
-}
-
-fn read_quantities(sheet: Sheet, asked: [Text]) -> List<Count> {
-  if asked.is_empty() { sheet.ladder } else { asked.map(read_quantity) }
-}
-
 fn run_ladder(sheet: Sheet, asked: [Text]) -> Answer {
   // The ladder is built on this sheet, for the quantities as they were typed.
   claim before ladder.build(terms, counts) {
@@ -72,7 +56,7 @@ fn run_ladder(sheet: Sheet, asked: [Text]) -> Answer {
 
   claim (fails BadInput.too_many_cartons(_)) == (ladder.build failed TooManyCartons { .. })
 
-  quantities = read_quantities(sheet, asked)
+  quantities = arguments.read_quantities(sheet, asked)
   rungs = ladder.build(sheet.terms, quantities) catch TooManyCartons { largest } {
     fail BadInput.too_many_cartons(largest)
   }
@@ -106,34 +90,11 @@ fn run_offer(sheet: Sheet, quantity: Count, price_text: Str) -> Answer {
   }
 }
 
-fn read_share(option: Str, text: Str) -> Share {
-  sheet.parse_share(text) else fail BadInput.share(option, text)
-}
-
-// Returns the terms with the margin from `--margin` as their minimum.
-fn with_margin(terms: Terms, text: Str) -> Terms {
-  claim succeeds
-    == (sheet.parse_share(text) is some(asked)
-      and asked >= terms.shares.min_margin
-      and asked + terms.shares.commission < 100)
-
-  Shares { commission, min_margin } = terms.shares
-  margin = read_share("--margin", text)
-  if margin < min_margin { fail BadInput.margin_too_low(min_margin) }
-  if commission + margin >= 100 { fail BadInput.margin_too_high }
-  Terms { ..terms, shares: Shares { commission, min_margin: margin } }
-}
-
-fn run_list(sheet: Sheet, asked: [Text], margin: Text?, discount: Text?) -> Answer {
+fn run_list(sheet: Sheet, asked: [Text], options: ListOptions) -> Answer {
   // The list is built on this sheet, for the quantities and the margin as they were typed.
   claim before price_list.build(listed, counts) {
     are_asked_for(counts, sheet, asked)
-      and price_list.only_raises_margin(listed, sheet.terms)
-      and if margin is some(text) {
-        spells_share(text.bytes, listed.shares.min_margin)
-      } else {
-        listed == sheet.terms
-      }
+      and arguments.have_typed_margin(listed, sheet.terms, options.margin)
   }
 
   claim if succeeds {
@@ -141,38 +102,37 @@ fn run_list(sheet: Sheet, asked: [Text], margin: Text?, discount: Text?) -> Answ
   }
 
   // Prices at the fair are for the discount as it was typed, and keep the sheet's own margin.
-  claim before report.list(_, rows, shown) {
-    if discount is some(text) {
-      shown is some(share)
-        and spells_share(text.bytes, share)
-        and fair_prices.keeps_margin(sheet.terms, rows, share)
-    } else {
-      shown is none
-    }
+  claim before report.list(_, rows, discount) {
+    arguments.is_typed_discount(discount, options.discount)
+      and if discount is some(percent) { fair_prices.keeps_margin(sheet.terms, rows, percent) }
   }
 
   claim before fair_prices.check_discount(checked, _, _) { checked == sheet.terms }
   claim (fails BadInput.list_too_long) == (price_list.build failed TooLong {})
 
-  quantities = read_quantities(sheet, asked)
-  terms = if margin is some(text) { with_margin(sheet.terms, text) } else { sheet.terms }
-  off: Share? = if discount is some(text) { read_share("--discount", text) } else { none }
+  quantities = arguments.read_quantities(sheet, asked)
+  terms = arguments.read_margin(sheet.terms, options.margin)
+  discount = arguments.read_discount(options.discount)
   rows = price_list.build(terms, quantities) catch TooLong {} { fail BadInput.list_too_long }
-  if off is some(share) {
-    fair_prices.check_discount(sheet.terms, rows, share) catch TooDeep(refusal) {
-      fail BadInput.discount_too_deep(refusal, sheet.terms)
-    }
-  }
+  refuse_if_too_deep(sheet.terms, rows, discount)
+  Answer { text: report.list(sheet, rows, discount) }
+}
 
-  Answer { text: report.list(sheet, rows, off) }
+fn refuse_if_too_deep(terms: Terms, rows: [Row], discount: Share?) {
+  proved require price_list.are_consecutive(rows)
+
+  percent = discount else return
+  fair_prices.check_discount(terms, rows, percent) catch TooDeep(refusal) {
+    fail BadInput.discount_too_deep(refusal, terms)
+  }
 }
 
 fn dispatch(command: Command) -> Answer {
   match command {
     :ladder(file, quantities) => run_ladder(read_sheet(file), quantities)
-    :offer(file, quantity, price) => run_offer(read_sheet(file), read_quantity(quantity), price)
-    :list(file, quantities, options) =>
-      run_list(read_sheet(file), quantities, options.margin, options.discount)
+    :offer(file, quantity, price) =>
+      run_offer(read_sheet(file), arguments.read_quantity(quantity), price)
+    :list(file, quantities, options) => run_list(read_sheet(file), quantities, options)
   }
 }
 

@@ -2,7 +2,7 @@
 import ./invoice { Price }
 import ./numbers { Count, rounded_up }
 import ./offer
-import ./pricing { Deal, Terms }
+import ./pricing { Deal, Terms, only_raises_margin }
 
 part proofs/price_list
 
@@ -155,12 +155,16 @@ fn make_row(terms: Terms, prices: Prices, to: Count) -> Row {
 }
 
 // Whether each row ends one piece before the next starts, and they run from `first` to `end`.
-pub spec fn run_between(rows: [Row], first: Int, end: Int) -> Bool {
+spec fn run_between(rows: [Row], first: Int, end: Int) -> Bool {
   rows.size > 0
     and rows[0].from == first
     and rows[rows.size - 1].to == end
     and (every row in rows { first <= row.from <= row.to <= end })
     and every at in 1..rows.size { rows[at - 1].to + 1 == rows[at].from }
+}
+
+pub spec fn are_consecutive(rows: [Row]) -> Bool {
+  rows.is_empty() or run_between(rows, rows[0].from, rows[rows.size - 1].to)
 }
 
 spec fn rows_holding(rows: [Row], quantity: Int) -> Int {
@@ -276,13 +280,6 @@ pub fn build(terms: Terms, quantities: [Count]) -> List<Row> {
   // The buyer may keep the highest price to the end, and `offer` has to be able to total that.
   _ = terms.deal(end, rows[0].any_quantity)
   rows
-}
-
-// Whether `raised` is `terms` with the same minimum margin or a higher one, and no other change.
-pub spec fn only_raises_margin(raised: Terms, terms: Terms) -> Bool {
-  raised == Terms { ..terms, shares: raised.shares }
-    and raised.shares.commission == terms.shares.commission
-    and raised.shares.min_margin >= terms.shares.min_margin
 }
 
 // We never turn down a buyer who orders from the list, whatever margin it was priced for.

@@ -19,6 +19,10 @@ pub data Rates { worst: Rate, best: Rate } where worst <= best
 pub data Shares { commission: Share, min_margin: Share }
   where commission.units + min_margin.units < whole
 
+pub fn Shares.checked(commission: Share, min_margin: Share) -> Shares? {
+  if commission + min_margin < 100 { Shares { commission, min_margin } } else { none }
+}
+
 // 100% in Percent's units, and a rate of 1 in CnyPerUnit's.
 pub const whole = 10_000
 const par = 100_000_000
@@ -34,6 +38,27 @@ pub data Terms {
   shares: Shares,
   rates: Rates,
   invoicing: Invoicing,
+}
+
+// Whether `raised` is `terms` with the same minimum margin or a higher one, and no other change.
+pub spec fn only_raises_margin(raised: Terms, terms: Terms) -> Bool {
+  raised == Terms { ..terms, shares: raised.shares }
+    and raised.shares.commission == terms.shares.commission
+    and raised.shares.min_margin >= terms.shares.min_margin
+}
+
+pub type BadMargin = below_minimum | leaves_nothing
+
+// Returns the terms with this margin as their minimum.
+pub fn Terms.with_margin(self, margin: Share) -> Terms {
+  claim succeeds == (margin >= @shares.min_margin and margin + @shares.commission < 100)
+  claim if succeeds {
+    only_raises_margin(result, self) and result.shares.min_margin == margin
+  }
+
+  if margin < @shares.min_margin { fail BadMargin.below_minimum }
+  shares = Shares.checked(@shares.commission, margin) else fail BadMargin.leaves_nothing
+  Terms { ..self, shares }
 }
 
 // A quantity at a price. Only this module can make one, so its figures always belong together.

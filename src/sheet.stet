@@ -201,13 +201,10 @@ fn Entries.tariff(self) -> Tariff {
 }
 
 fn Entries.shares(self) -> Shares {
-  commission = @get(:commission, parse_share)
-  min_margin = @get(:min_margin, parse_share)
-  if commission + min_margin >= 100 {
-    fail Mistake { line: none, message: "commission and min-margin must add up to less than 100%" }
+  Shares.checked(@get(:commission, parse_share), @get(:min_margin, parse_share)) else fail Mistake {
+    line: none,
+    message: "commission and min-margin must add up to less than 100%",
   }
-
-  Shares { commission, min_margin }
 }
 
 fn Entries.invoicing(self) -> Invoicing {
