@@ -1,5 +1,4 @@
-import ./freight { Band, Tariff }
-import ./samples { plain }
+import ./samples { dearer_from, plain, whole_dollars }
 
 // Returns the first and the worst quantity, and the count, for the lowest rung.
 fn lowest_collapse(terms: Terms, quantities: [Count]) -> (Int, Int, Int)? {
@@ -28,8 +27,7 @@ test "the top rung is tried on up to twice its cartons" {
 
 test "a rung at the limit is still tried on up to twice its cartons" {
   // Only the two millionth carton reaches the dearer band.
-  bands = [Band { from: 0, per_kg: 10 }, Band { from: 20_000_000, per_kg: 30 }]
-  dearer = Terms { ..plain, tariff: Tariff { ..plain.tariff, bands } }
+  dearer = dearer_from(20_000_000)
   expect lowest_collapse(dearer, [1_000_000_000]) == (1_999_999_001, 1_999_999_001, 1)
 }
 
@@ -40,8 +38,7 @@ test "too many cartons are refused before a smaller rung is found too large" {
 }
 
 test "a dearer band makes a later carton the worst" {
-  bands = [Band { from: 0, per_kg: 10 }, Band { from: 50, per_kg: 30 }]
-  dearer = Terms { ..plain, tariff: Tariff { ..plain.tariff, bands } }
+  dearer = dearer_from(50)
   expect lowest_collapse(dearer, [1000, 7000]) == (1001, 4001, 4)
 
   // 4,001 pieces cost 1,756.02 CNY, which takes 313.575 dollars.
@@ -49,7 +46,6 @@ test "a dearer band makes a later carton the worst" {
 }
 
 test "a total that's rounded down can make a later collapse need more than the worst one" {
-  whole_dollars = invoice.Invoicing { ..plain.invoicing, total_places: 0, rounding: :down }
   terms = Terms { ..plain, order_cost: 0, invoicing: whole_dollars }
   expect lowest_collapse(terms, [20_000])?.1 == 20_001
   expect terms.quote(20_001).price == 0.0137

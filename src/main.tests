@@ -1,13 +1,14 @@
 // These tests run the real main on a simulated machine.
 import server/scenarios { CommandResult, run_command, start_command, write_file }
-
-const buttons_file: [u8] = embed "../examples/buttons.quote"
-const zippers_file: [u8] = embed "../examples/zippers.quote"
-
-fn buttons() -> Text { buttons_file.utf8_lossy() }
+import ./samples { buttons, buttons_in_dong, buttons_with, with_lines, without_setting, zippers }
 
 fn with_tool(scene: fn()) {
-  scenarios.run(main, autostart: false, files: [("buttons", buttons())], scene)
+  scenarios.run(
+    main,
+    autostart: false,
+    files: [("buttons", buttons()), ("zippers", zippers())],
+    scene,
+  )
 }
 
 fn bad_input(message: Str) -> CommandResult {
@@ -45,7 +46,7 @@ test "the sheet's ladder" with scenarios {
 test "quantities on the command line replace the sheet's, sorted and without repeats"
     with scenarios {
   with_tool(() => {
-    write_file("short", buttons().cut_text("ladder =").0 + "ladder = 5 7000")
+    write_file("short", buttons_with("ladder = 5 7000"))
     expect run_command("ladder buttons 7,000 5 7000") == run_command("ladder short")
     expect run_command("ladder short").exit_code == 0
   })
@@ -110,7 +111,6 @@ test "a collapse at the next rung is counted with those before it" with scenario
 
     """
   with_tool(() => {
-    write_file("zippers", zippers_file)
     expect run_command("ladder zippers 5000 20000 25001") == CommandResult { stdout: expected }
   })
 }
@@ -118,7 +118,7 @@ test "a collapse at the next rung is counted with those before it" with scenario
 test "the price under Needs holds at a collapse whose margin only looks the same" with scenarios {
   // 1,280,001 and 1,300,001 pieces both show 14.50%, but only the first can take 0.007001.
   with_tool(() => {
-    write_file("fine", buttons().replace("price-decimals = 4", "price-decimals = 6"))
+    write_file("fine", buttons_with("price-decimals = 6"))
     expect run_command("offer fine 1300001 0.007001").exit_code == 1
     expect run_command("ladder fine 1280000").stdout
       .ends_with("1,280,001  14.50%  0.007002         64\n")
@@ -144,18 +144,18 @@ test "a ladder by sea, with a minimum charge, a fixed rate and totals rounded up
     0.0305     250,000   250,001  11.99%   250,001  11.99%  0.0306          1
 
     """
-  by_sea = zippers_file.utf8_lossy()
-    .replace("cm3-per-kg = 5000", "cm3-per-kg = 1000")
-    .replace("weight-step-kg = 1", "weight-step-kg = 100")
-    .replace("freight-band = 0 30 flat 90", "freight-band = 3000 0.38")
-    .replace("freight-band = 71 22\nfreight-band = 301 18.5", "freight-band = 0 0.45 flat 260")
-    .replace("freight-minimum = 0", "freight-minimum = 710")
-    .replace("exchange-rates = 7.55 8.10", "exchange-rates = 7.8")
-    .replace("price-decimals = 3", "price-decimals = 4")
-    .replace("total-rounding = down", "total-rounding = up")
-    .replace("ladder = 5,000 12,000 20,000 100,000", "ladder = 250,000 5,000 50,000 5000")
+  changes = [
+    "cm3-per-kg = 1000",
+    "weight-step-kg = 100",
+    "freight-minimum = 710",
+    "exchange-rates = 7.8",
+    "price-decimals = 4",
+    "total-rounding = up",
+    "ladder = 250,000 5,000 50,000 5000",
+  ]
+  bands = "freight-band = 3000 0.38\nfreight-band = 0 0.45 flat 260\n"
   with_tool(() => {
-    write_file("sea", by_sea)
+    write_file("sea", without_setting(with_lines(zippers(), changes), "freight-band") + bands)
     expect run_command("ladder sea") == CommandResult { stdout: expected }
   })
 }
@@ -187,8 +187,9 @@ test "an offer may end in extra zeros, and its total is rounded the agreed way" 
       19,950        1        11.5       483.00  1,138.33  0.0103  205.48  16.71%  21.11%
 
     """
+  changes = ["exchange-rates = 7.30 6.90", "total-rounding = half-even"]
   with_tool(() => {
-    write_file("even", buttons().replace("6.90 7.30", "7.30 6.90").replace("half-up", "half-even"))
+    write_file("even", with_lines(buttons(), changes))
     expect run_command("offer even 19,950 0.010300") == CommandResult { stdout: expected }
   })
 }
@@ -239,7 +240,6 @@ test "a shipment isn't declared heavier to reach a cheaper band" with scenarios 
 
     """
   with_tool(() => {
-    write_file("zippers", zippers_file)
     expect run_command("offer zippers 15000 0.053")
       == CommandResult { exit_code: 1, stdout: expected }
   })
@@ -259,7 +259,6 @@ test "an offer whose total rounds to 0 is refused, and has no margin" with scena
 
     """
   with_tool(() => {
-    write_file("zippers", zippers_file)
     expect run_command("offer zippers 19 .05") == CommandResult { exit_code: 1, stdout: expected }
   })
 }
@@ -274,8 +273,9 @@ test "a price that can't be printed isn't judged" with scenarios {
 
 test "a sheet's names can't send commands to the terminal" with scenarios {
   command = each("ladder odd", "list odd 100")
+  names = ["item = 18L \u{1b}[2J shirt button", "currency = \u{1b}[2J"]
   with_tool(() => {
-    write_file("odd", buttons().replace("resin", "\u{1b}[2J").replace("= USD", "= \u{1b}[2J"))
+    write_file("odd", with_lines(buttons(), names))
     result = run_command(command)
     expect result.exit_code == 0 and not result.stdout.contains("\u{1b}")
   })
@@ -283,7 +283,7 @@ test "a sheet's names can't send commands to the terminal" with scenarios {
 
 test "bad input prints no prices, and exits with 2" with scenarios {
   with_tool(() => {
-    write_file("typo", buttons().replace("3%", "3"))
+    write_file("typo", buttons_with("commission = 3"))
     expect run_command("ladder typo")
       == bad_input("typo:21: commission must be from 0% to 99.99%, with its % sign")
     write_file("empty", "")
@@ -292,7 +292,7 @@ test "bad input prints no prices, and exits with 2" with scenarios {
     expect run_command("ladder x") == bad_input(`"x": no such file or folder`)
     expect run_command("ladder buttons 10 0")
       == bad_input(`a quantity must be a whole number above 0, not "0"`)
-    write_file("huge", buttons().replace("pieces = 20,000", "pieces = 9223372036854775807"))
+    write_file("huge", buttons_with("carton-pieces = 9223372036854775807"))
     expect run_command("ladder huge 10 9223372036854775807")
       == bad_input("this order's figures are too large to work out exactly")
   })
@@ -316,7 +316,6 @@ test "a flat charge is paid in its own band, and no other" with scenarios {
 
     """
   with_tool(() => {
-    write_file("zippers", zippers_file)
     expect run_command("ladder zippers 5000 20000") == CommandResult { stdout: expected }
   })
 }
@@ -340,7 +339,7 @@ test "a rate above 50 is bad input for every command" with scenarios {
   rates = each("690 730", "690", "50.00000001 6.90", "6.90 50.00000001", "690000000000000")
   command = each("ladder bank", "offer bank 20000 0.0101", "list bank 20000")
   with_tool(() => {
-    write_file("bank", buttons().replace("6.90 7.30", rates))
+    write_file("bank", buttons_with("exchange-rates = {rates}"))
     expect run_command(command) == bad_input("bank:25: {rates_form}")
   })
 }
@@ -348,10 +347,10 @@ test "a rate above 50 is bad input for every command" with scenarios {
 const note_refused = "has a # with no digit next to it, but a comment needs its own line"
 
 test "a note after a name is bad input for every command" with scenarios {
-  (line, setting, name) = each((1, "item", "shirt button"), (2, "currency", "= USD"))
+  (line, setting, name) = each((1, "item", "shirt button"), (2, "currency", "USD"))
   command = each("list noted 20000", "ladder noted", "offer noted 20000 0.0101")
   with_tool(() => {
-    write_file("noted", buttons().replace(name, "{name}  # costs us 0.0235"))
+    write_file("noted", buttons_with("{setting} = {name}  # costs us 0.0235"))
     expect run_command(command) == bad_input("noted:{line}: {setting} {note_refused}")
   })
 }
@@ -368,12 +367,10 @@ test "a name whose every # touches a digit is printed whole" with scenarios {
     Totals are rounded down to 0 decimals. For other quantities, please ask.
 
     """
-  zippers = zippers_file.utf8_lossy()
-    .replace("#3 nylon zipper, 18 cm", "5# nylon zipper, color #580")
-    .replace("7.55 8.10", "7.55 50")
+  changes = ["item = 5# nylon zipper, color #580", "exchange-rates = 7.55 50"]
   with_tool(() => {
-    write_file("zippers", zippers)
-    expect run_command("list zippers 5000 20000") == CommandResult { stdout: expected }
+    write_file("sized", with_lines(zippers(), changes))
+    expect run_command("list sized 5000 20000") == CommandResult { stdout: expected }
   })
 }
 
@@ -430,7 +427,7 @@ test "the limit is on the sheet's ladder only when that's priced, and never on a
 
     """
   with_tool(() => {
-    write_file("long", buttons().cut_text("ladder =").0 + "ladder = 20,000,000,001 20,000")
+    write_file("long", buttons_with("ladder = 20,000,000,001 20,000"))
     expect run_command("ladder long") == too_many_cartons("20,000,000,001")
     expect run_command("ladder long 20,000,000,000") == CommandResult { stdout: at_the_limit }
     expect run_command("offer long 20,000,000,001 0.0070") == CommandResult { stdout: accepted }
@@ -490,7 +487,6 @@ test "a list's quantities are sorted, and every piece counts" with scenarios {
 
     """
   with_tool(() => {
-    write_file("zippers", zippers_file)
     expect run_command("offer zippers 6000 0.078").exit_code == 0
     expect run_command("offer zippers 6012 0.078").exit_code == 1
     expect run_command("list zippers 6000 20,000 6,000 2000") == CommandResult { stdout: expected }
@@ -513,15 +509,6 @@ test "a list joins rows that have the same prices" with scenarios {
     write_file("dearer", buttons() + "freight-band = 150 60\n")
     expect run_command("list dearer 20000 50000 80000 200000") == CommandResult { stdout: expected }
   })
-}
-
-fn buttons_in_dong() -> Text {
-  buttons()
-    .replace("= USD", "= VND")
-    .replace("6.90 7.30", "0.00028 0.0003")
-    .replace("price-decimals = 4", "price-decimals = 0")
-    .replace("total-decimals = 2", "total-decimals = 1")
-    .replace("half-up", "half-even")
 }
 
 test "a list with whole prices, a row of one quantity and totals to 1 decimal" with scenarios {
@@ -567,10 +554,10 @@ test "a price can be typed with its commas, as it's printed" with scenarios {
 
     """
   with_tool(() => {
-    write_file("dong", buttons_in_dong().replace("total-decimals = 1", "total-decimals = 0"))
+    write_file("dong", with_lines(buttons_in_dong(), ["total-decimals = 0"]))
     expect run_command("offer dong 1000 3,019") == CommandResult { stdout: expected }
 
-    write_file("cents", buttons_in_dong().replace("price-decimals = 0", "price-decimals = 2"))
+    write_file("cents", with_lines(buttons_in_dong(), ["price-decimals = 2"]))
     refused = run_command("offer cents 1000 3,018.25")
     expect refused.exit_code == 1 and refused == run_command("offer cents 1000 3018.25")
   })
@@ -584,7 +571,7 @@ test "any other comma in a price is bad input" with scenarios {
     (4, "4 decimals, as in 1,234.0000", "0,011 1,000"),
   )
   with_tool(() => {
-    write_file("sheet", buttons().replace("price-decimals = 4", "price-decimals = {places}"))
+    write_file("sheet", buttons_with("price-decimals = {places}"))
     for price in prices.words() {
       expect run_command("offer sheet 15000 {price}") == bad_input(
         "a comma can't stand for the point. Write the price without commas, or exactly as it's "
@@ -600,7 +587,7 @@ const too_long = "this list would end past 100,000,000 pieces or 2,000,000 carto
 test "a list is refused past either limit, or for a bad sheet or quantity" with scenarios {
   with_tool(() => {
     expect run_command("list buttons 20000 50,000,001") == bad_input(too_long)
-    write_file("singles", buttons().replace("pieces = 20,000", "pieces = 1"))
+    write_file("singles", buttons_with("carton-pieces = 1"))
     expect run_command("list singles 1,000,001") == bad_input(too_long)
     expect run_command("list buttons 10 0")
       == bad_input(`a quantity must be a whole number above 0, not "0"`)
@@ -611,7 +598,7 @@ test "a list is refused past either limit, or for a bad sheet or quantity" with 
 
 test "a list's limits are on the sheet's quantities only when those are listed" with scenarios {
   with_tool(() => {
-    write_file("long", buttons().cut_text("ladder =").0 + "ladder = 50,000,001 20,000")
+    write_file("long", buttons_with("ladder = 50,000,001 20,000"))
     expect run_command("list long") == bad_input(too_long)
     result = run_command("list long 20000")
     expect result.exit_code == 0 and result == run_command("list buttons 20000")
@@ -691,7 +678,6 @@ test "a discount is shown without its trailing zeros" with scenarios {
 
     """
   with_tool(() => {
-    write_file("zippers", zippers_file)
     expect run_command("list zippers --discount 2.50% --margin 30%")
       == CommandResult { stdout: expected }
   })

@@ -1,7 +1,6 @@
-import ./freight { Band, Carton, Tariff }
-import ./invoice { Invoicing }
+import ./freight { Carton }
 import ./numbers { TooLarge }
-import ./samples { plain }
+import ./samples { dearer_from, plain, whole_dollars }
 
 test "both ends of a range count" {
   expect lowest_price(plain, 1000, 1000, 1) == 0.05
@@ -15,7 +14,6 @@ test "whole cartons leave out the pieces between them" {
 }
 
 test "a total that's rounded down can make a later piece of a carton need the most" {
-  whole_dollars = Invoicing { ..plain.invoicing, total_places: 0, rounding: :down }
   terms = Terms { ..plain, invoicing: whole_dollars }
 
   // 720 pieces take exactly 49 dollars, and 721 take 50.
@@ -51,8 +49,7 @@ expect spans(plain, [2500, 10, 2500, 20]) == [(10, 19), (20, 2499), (2500, 6000)
 expect build(plain, []).is_empty()
 
 test "a dearer band in the last carton raises every row above it, and they're joined" {
-  bands = [Band { from: 0, per_kg: 10 }, Band { from: 60, per_kg: 30 }]
-  dearer = Terms { ..plain, tariff: Tariff { ..plain.tariff, bands } }
+  dearer = dearer_from(60)
 
   // 5,001 pieces cost 2,080.02 CNY, and 6,000 cost 2,100.
   expect build(dearer, [1000, 2000, 3000])

@@ -1,16 +1,5 @@
 import unicode
-
-const buttons_file: [u8] = embed "../examples/buttons.quote"
-const zippers_file: [u8] = embed "../examples/zippers.quote"
-
-fn buttons() -> Text { buttons_file.utf8_lossy() }
-
-// Returns the example sheet, with this line in place of the first that has the same name.
-fn with_line(line: Str) -> Text {
-  name = line.cut('=').0
-  before = buttons().lines().first_where(each => each.starts_with(name)) else panic("no {name}")
-  buttons().replace(before, line)
-}
+import ./samples { buttons, buttons_with, without_setting, zippers }
 
 fn complaint(text: Str) -> Text {
   _ = parse(text) catch mistake { return "{mistake.line else 0}: {mistake.message}" }
@@ -45,12 +34,15 @@ test "every setting goes to its own place" {
 }
 
 expect parse("\u{feff}" + buttons().replace("\n", "\r\n")) == parse(buttons())
-expect parse(with_line("exchange-rates = 7.30 6.90")) == parse(buttons())
-expect parse(with_line("exchange-rates = 7")).terms.rates == Rates { worst: 7, best: 7 }
-expect parse(with_line("exchange-rates = 7.55 50")).terms.rates == Rates { worst: 7.55, best: 50 }
-expect parse(with_line("item = #5 尼龙拉链")).item == "#5 尼龙拉链"
-expect parse(with_line("freight-band = 0 42 flat 15.5")).terms.tariff.bands[0].flat == 15.5
-expect parse(with_line("freight-band = 0 42\tflat  0")) == parse(buttons())
+expect parse(buttons_with("exchange-rates = 7.30 6.90")) == parse(buttons())
+expect parse(buttons_with("exchange-rates = 7")).terms.rates == Rates { worst: 7, best: 7 }
+
+expect parse(buttons_with("exchange-rates = 7.55 50")).terms.rates
+  == Rates { worst: 7.55, best: 50 }
+
+expect parse(buttons_with("item = #5 尼龙拉链")).item == "#5 尼龙拉链"
+expect parse(buttons_with("freight-band = 0 42 flat 15.5")).terms.tariff.bands[0].flat == 15.5
+expect parse(buttons_with("freight-band = 0 42\tflat  0")) == parse(buttons())
 
 test "bands may be written in any order" {
   band = each("freight-band = 0 42\n", "freight-band = 45 33\n")
@@ -100,7 +92,7 @@ test "a value that's out of range, or would have to be rounded, is refused" {
     "ladder = 10 0",
   )
 
-  expect complaint(with_line(line)).contains(": {line.cut('=').0}must be ")
+  expect complaint(buttons_with(line)).contains(": {line.cut('=').0}must be ")
 }
 
 test "no figure takes an exponent or a sign" {
@@ -126,11 +118,11 @@ test "no figure takes an exponent or a sign" {
     "ladder = {figure}",
   )
 
-  expect complaint(with_line(line)).contains(": {line.cut('=').0}must be ")
+  expect complaint(buttons_with(line)).contains(": {line.cut('=').0}must be ")
 }
 
 test "a stray space anywhere in a sheet is refused, or lowers no price" {
-  text = each(buttons(), zippers_file.utf8_lossy(), with_line("exchange-rates = 6.95"))
+  text = each(buttons(), zippers(), buttons_with("exchange-rates = 6.95"))
   meant = parse(text)
   var underpriced = List<Text>()
   for at in 0..text.size {
@@ -162,7 +154,7 @@ test "every short name is kept whole, or is refused for a # that touches no digi
     // In ASCII, / and : are on either side of the digits.
     names = names.flat_map(name => "#09/: ３".char_list().map(next => "{name}{next}"))
     for name in names.filter(name => not name.is_blank()) {
-      text = with_line("{word} ={name}")
+      text = buttons_with("{word} ={name}")
       if has_note(name) {
         expect complaint(text).starts_with("{line}: {word} has a # ")
       } else {
@@ -175,18 +167,17 @@ test "every short name is kept whole, or is refused for a # that touches no digi
 
 test "no setting can be left out" {
   word = each(Setting.all).word()
-  text = buttons().lines().filter(line => not line.starts_with(word)).join("\n")
-  expect complaint(text).starts_with("0: {word} is missing")
+  expect complaint(without_setting(buttons(), word)).starts_with("0: {word} is missing")
 }
 
 test "mistakes in the sheet as a whole" {
   expect complaint("\nitem") == "2: expected name = value"
   expect complaint("comission = 3%") == `1: there's no setting called "comission"`
   expect complaint("item = a\nitem = b") == "2: item was already set on line 1"
-  expect complaint(with_line("freight-band = 1 42")) == "0: one freight-band must start at 0 kg"
-  expect complaint(with_line("freight-band = 45.0 42"))
+  expect complaint(buttons_with("freight-band = 1 42")) == "0: one freight-band must start at 0 kg"
+  expect complaint(buttons_with("freight-band = 45.0 42"))
     == "17: freight-band starts at the same weight as another"
-  expect complaint(with_line("commission = 85%"))
+  expect complaint(buttons_with("commission = 85%"))
     == "0: commission and min-margin must add up to less than 100%"
 }
 
@@ -224,7 +215,7 @@ test "no character hides a band in the free text of a comment or a name" {
 }
 
 test "a damaged sheet is read or refused, and never panics" (position: u16, new_byte: u8?) {
-  var bytes = copy buttons_file
+  var bytes = buttons().into_bytes()
   at = Int(position) % bytes.size
   if new_byte is some(byte) { bytes[at] = byte } else { bytes.truncate(at) }
   _ = complaint(bytes.utf8_lossy())
