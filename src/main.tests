@@ -1,5 +1,6 @@
 // These tests run the real main on a simulated machine.
 import server/scenarios { CommandResult, run_command, start_command, write_file }
+import ./commands/refusals { refusal }
 import ./samples { buttons, buttons_in_dong, buttons_with, with_lines, without_setting, zippers }
 
 fn with_tool(scene: fn()) {
@@ -9,10 +10,6 @@ fn with_tool(scene: fn()) {
     files: [("buttons", buttons()), ("zippers", zippers())],
     scene,
   )
-}
-
-fn bad_input(message: Str) -> CommandResult {
-  CommandResult { exit_code: 2, stderr: "quote-guard: {message}\n" }
 }
 
 test "the sheet's ladder" with scenarios {
@@ -267,7 +264,7 @@ test "a price that can't be printed isn't judged" with scenarios {
   price = each("0.01105", "0.01015", "0", "-1", "cheap", "1e-2", "1E-2", "+0.01")
   with_tool(() => {
     expect run_command("offer buttons 20000 {price}")
-      == bad_input("the price must be a number above 0 with up to 4 decimals, not \"{price}\"")
+      == refusal("the price must be a number above 0 with up to 4 decimals, not \"{price}\"")
   })
 }
 
@@ -285,16 +282,14 @@ test "bad input prints no prices, and exits with 2" with scenarios {
   with_tool(() => {
     write_file("typo", buttons_with("commission = 3"))
     expect run_command("ladder typo")
-      == bad_input("typo:21: commission must be from 0% to 99.99%, with its % sign")
+      == refusal("typo:21: commission must be from 0% to 99.99%, with its % sign")
     write_file("empty", "")
     expect run_command("ladder empty")
-      == bad_input("empty: item is missing: give the name of the goods")
-    expect run_command("ladder x") == bad_input(`"x": no such file or folder`)
-    expect run_command("ladder buttons 10 0")
-      == bad_input(`a quantity must be a whole number above 0, not "0"`)
+      == refusal("empty: item is missing: give the name of the goods")
+    expect run_command("ladder x") == refusal(`"x": no such file or folder`)
+    expect run_command("ladder buttons 10 0") == refusals.bad_quantity("0")
     write_file("huge", buttons_with("carton-pieces = 9223372036854775807"))
-    expect run_command("ladder huge 10 9223372036854775807")
-      == bad_input("this order's figures are too large to work out exactly")
+    expect run_command("ladder huge 10 9223372036854775807") == refusals.too_large()
   })
 }
 
@@ -320,38 +315,30 @@ test "a flat charge is paid in its own band, and no other" with scenarios {
   })
 }
 
-const band_forms = "freight-band must be a first kg and CNY a kg, with up to 3 decimals, "
-  + `and then any flat charge, as in "freight-band = 71 22" or "freight-band = 0 30 flat 90"`
-
-test "a band in neither form is bad input for both commands" with scenarios {
+test "a band in neither form is bad input for every command" with scenarios {
   band = each("1 000 27.5", "10 30 90", "10 30 flat", "10 30 flat 90 5")
-  command = each("ladder slip 20000", "offer slip 20000 0.0087")
+  command = each("ladder slip 20000", "offer slip 20000 0.0087", "list slip")
   with_tool(() => {
     write_file("slip", buttons() + "freight-band = {band}\n")
-    expect run_command(command) == bad_input("slip:32: {band_forms}")
+    expect run_command(command) == refusals.bad_band("slip:32")
   })
 }
-
-const rates_form = "exchange-rates must be one or two rates above 0, with up to 8 decimals, "
-  + "as in 6.90 7.30. A rate is for one unit, not 100, and can't be above 50"
 
 test "a rate above 50 is bad input for every command" with scenarios {
   rates = each("690 730", "690", "50.00000001 6.90", "6.90 50.00000001", "690000000000000")
   command = each("ladder bank", "offer bank 20000 0.0101", "list bank 20000")
   with_tool(() => {
     write_file("bank", buttons_with("exchange-rates = {rates}"))
-    expect run_command(command) == bad_input("bank:25: {rates_form}")
+    expect run_command(command) == refusals.bad_rates("bank:25")
   })
 }
-
-const note_refused = "has a # with no digit next to it, but a comment needs its own line"
 
 test "a note after a name is bad input for every command" with scenarios {
   (line, setting, name) = each((1, "item", "shirt button"), (2, "currency", "USD"))
   command = each("list noted 20000", "ladder noted", "offer noted 20000 0.0101")
   with_tool(() => {
     write_file("noted", buttons_with("{setting} = {name}  # costs us 0.0235"))
-    expect run_command(command) == bad_input("noted:{line}: {setting} {note_refused}")
+    expect run_command(command) == refusals.note_in_name("noted:{line}", setting)
   })
 }
 
@@ -374,24 +361,17 @@ test "a name whose every # touches a digit is printed whole" with scenarios {
   })
 }
 
-fn too_many_cartons(quantity: Str) -> CommandResult {
-  bad_input(
-    "{quantity} pieces is too large for a ladder, which takes up to 1,000,000 cartons. "
-      + "Put spaces between quantities."
-  )
-}
-
 test "a ladder is refused for a quantity of over a million cartons" with scenarios {
   quantity = each("20,000,000,001", "100,200,300,400,500", "9,223,372,036,854,775,807")
   with_tool(() => {
-    expect run_command("ladder buttons {quantity}") == too_many_cartons(quantity)
+    expect run_command("ladder buttons {quantity}") == refusals.too_many_cartons(quantity)
   })
 }
 
 test "the refusal names the largest quantity, wherever it's typed" with scenarios {
   with_tool(() => {
     expect run_command("ladder buttons 30000000000 50000000000 40000000000 10")
-      == too_many_cartons("50,000,000,000")
+      == refusals.too_many_cartons("50,000,000,000")
   })
 }
 
@@ -428,7 +408,7 @@ test "the limit is on the sheet's ladder only when that's priced, and never on a
     """
   with_tool(() => {
     write_file("long", buttons_with("ladder = 20,000,000,001 20,000"))
-    expect run_command("ladder long") == too_many_cartons("20,000,000,001")
+    expect run_command("ladder long") == refusals.too_many_cartons("20,000,000,001")
     expect run_command("ladder long 20,000,000,000") == CommandResult { stdout: at_the_limit }
     expect run_command("offer long 20,000,000,001 0.0070") == CommandResult { stdout: accepted }
   })
@@ -533,12 +513,11 @@ test "a list with whole prices, a row of one quantity and totals to 1 decimal" w
 }
 
 test "a list isn't printed if an offer at one of its prices would be too large" with scenarios {
-  too_large = bad_input("this order's figures are too large to work out exactly")
   with_tool(() => {
     write_file("dong", buttons_in_dong())
     expect run_command("list dong 1").stdout.contains("2,916,044")
-    expect run_command("offer dong 4,000,000 2916044") == too_large
-    expect run_command("list dong 1 2,000,000") == too_large
+    expect run_command("offer dong 4,000,000 2916044") == refusals.too_large()
+    expect run_command("list dong 1 2,000,000") == refusals.too_large()
   })
 }
 
@@ -573,7 +552,7 @@ test "any other comma in a price is bad input" with scenarios {
   with_tool(() => {
     write_file("sheet", buttons_with("price-decimals = {places}"))
     for price in prices.words() {
-      expect run_command("offer sheet 15000 {price}") == bad_input(
+      expect run_command("offer sheet 15000 {price}") == refusal(
         "a comma can't stand for the point. Write the price without commas, or exactly as it's "
           + "printed, with {form}, not \"{price}\""
       )
@@ -581,25 +560,19 @@ test "any other comma in a price is bad input" with scenarios {
   })
 }
 
-const too_long = "this list would end past 100,000,000 pieces or 2,000,000 cartons. "
-  + "A list ends at twice the cartons that its largest quantity needs."
-
-test "a list is refused past either limit, or for a bad sheet or quantity" with scenarios {
+test "a list is refused past either limit, or for a bad quantity" with scenarios {
   with_tool(() => {
-    expect run_command("list buttons 20000 50,000,001") == bad_input(too_long)
+    expect run_command("list buttons 20000 50,000,001") == refusals.too_long()
     write_file("singles", buttons_with("carton-pieces = 1"))
-    expect run_command("list singles 1,000,001") == bad_input(too_long)
-    expect run_command("list buttons 10 0")
-      == bad_input(`a quantity must be a whole number above 0, not "0"`)
-    write_file("slip", buttons() + "freight-band = 1 000 27.5\n")
-    expect run_command("list slip") == bad_input("slip:32: {band_forms}")
+    expect run_command("list singles 1,000,001") == refusals.too_long()
+    expect run_command("list buttons 10 0") == refusals.bad_quantity("0")
   })
 }
 
 test "a list's limits are on the sheet's quantities only when those are listed" with scenarios {
   with_tool(() => {
     write_file("long", buttons_with("ladder = 50,000,001 20,000"))
-    expect run_command("list long") == bad_input(too_long)
+    expect run_command("list long") == refusals.too_long()
     result = run_command("list long 20000")
     expect result.exit_code == 0 and result == run_command("list buttons 20000")
   })
@@ -628,17 +601,17 @@ test "a list's margin is written as on a sheet" with scenarios {
   margin = each("25", "0.25", "", "%", "-25%", "+25%", "2e1%", "25.001%", "25,5%", "100%")
   with_tool(() => {
     expect run_command("list buttons 20000 --margin={margin}")
-      == bad_input("--margin must be from 0% to 99.99%, with its % sign, not \"{margin}\"")
+      == refusals.bad_share("--margin", margin)
   })
 }
 
 test "a list's margin is at least the minimum, and leaves something for the costs" with scenarios {
   with_tool(() => {
     expect run_command("list buttons 20000 --margin 14.99%")
-      == bad_input("--margin can't be below the sheet's min-margin of 15.00%")
+      == refusal("--margin can't be below the sheet's min-margin of 15.00%")
     expect run_command("list buttons 20000 --margin 96.99%").exit_code == 0
     expect run_command("list buttons 20000 --margin 97%")
-      == bad_input("commission and --margin must add up to less than 100%")
+      == refusal("commission and --margin must add up to less than 100%")
   })
 }
 
@@ -748,15 +721,8 @@ test "a discount is written as a margin is" with scenarios {
   discount = each("5", "2.125%", "0.05", "", "%", "-5%", "+5%", "1e1%", "2,5%", "100%")
   with_tool(() => {
     expect run_command("list buttons 20000 --margin 25% --discount={discount}")
-      == bad_input("--discount must be from 0% to 99.99%, with its % sign, not \"{discount}\"")
+      == refusals.bad_share("--discount", discount)
   })
-}
-
-fn discount_refused(from: Str, fair: Str, lowest: Str) -> CommandResult {
-  bad_input(
-    "--discount gives a price of {fair} from {from} pieces, but the sheet's min-margin of "
-      + "15.00% needs {lowest}. Lower --discount or raise --margin."
-  )
 }
 
 test "a list isn't printed if we'd refuse an order at one of its prices at the fair"
@@ -764,9 +730,9 @@ test "a list isn't printed if we'd refuse an order at one of its prices at the f
   with_tool(() => {
     expect run_command("offer buttons 50000 0.0095").exit_code == 1
     expect run_command("list buttons 10000 20000 50000 --discount 5%")
-      == discount_refused("50,000", "0.0095", "0.0100")
+      == refusals.too_deep("50,000", "0.0095", "0.0100")
     expect run_command("list buttons 20000 --margin 25% --discount 99.99%")
-      == discount_refused("20,000", "0.0000", "0.0143")
+      == refusals.too_deep("20,000", "0.0000", "0.0143")
     expect run_command("list buttons 20000 --discount 0%").exit_code == 0
   })
 }
@@ -788,7 +754,7 @@ test "a price at the fair may be our very lowest" with scenarios {
     expect run_command("list buttons 20000 {overridden}--margin 25% --discount 11.72%")
       == CommandResult { stdout: expected }
     expect run_command("list buttons 20000 --margin 25% --discount 11.73%")
-      == discount_refused("20,000", "0.0142", "0.0143")
+      == refusals.too_deep("20,000", "0.0142", "0.0143")
   })
 }
 
@@ -805,8 +771,7 @@ test "only a list takes a margin or a discount" with scenarios {
   option = each("--margin", "--discount")
   command = each("ladder buttons 20000", "offer buttons 20000 0.011")
   with_tool(() => {
-    expect run_command("{command} {option} 25%")
-      == bad_input("unknown option {option} (see --help)")
+    expect run_command("{command} {option} 25%") == refusal("unknown option {option} (see --help)")
   })
 }
 
