@@ -179,6 +179,11 @@ def expect(is_right, output, expected):
     assert is_right, f"\n{open('sheet').read()}\n{output}\nexpected {expected}"
 
 
+def expect_seen(draw, *kinds):
+    """Checks that the random sheets have led to just these kinds of case."""
+    assert set(seen) == set(kinds), f"the sheets from {draw.__name__} should give {kinds}, but gave {seen}"
+
+
 def some_quantity(sheet):
     return max(1, rng.randrange(12) * sheet.pieces + rng.choice([0, 1, rng.randrange(sheet.pieces)]))
 
@@ -391,7 +396,8 @@ for draw in (round_figures, any_figures):
         check_limit(sheet)
         check_offer(sheet)
 
-    assert len(seen) == 8, f"the sheets from {draw.__name__} missed a kind of case: {seen}"
+    expect_seen(draw, "all clear", "worst is first", "worst is later", "a collapse at the next rung",
+                "accepted", "suggestions", "no suggestions", "a price with commas")
 
 for draw in (round_figures, any_figures):
     seen.clear()
@@ -409,7 +415,7 @@ for draw in (round_figures, any_figures):
         check_list(goods_only, [])
         check_list_with_discount(goods_only)
 
-    assert len(seen) == 3, f"the lists from {draw.__name__} missed a kind of case: {seen}"
+    expect_seen(draw, "joined", "no whole cartons", "a carton's later piece sets the price")
 
 for _ in range(40):
     check_high_rate(*any_figures())

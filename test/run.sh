@@ -15,14 +15,10 @@ expect_exit() {
   fi
 }
 
-# A list has ten seconds. They're counted on the processor, so that a busy machine doesn't matter.
-in_time() (
-  ulimit -t 10
-  "$@"
-)
-
-in_twice_the_time() (
-  ulimit -t 20
+# Gives a command this many seconds on the processor, so that a busy machine doesn't matter.
+in_seconds() (
+  ulimit -t "$1"
+  shift
   "$@"
 )
 
@@ -104,7 +100,7 @@ ladder = 10,000 20,000 50,000 80,000 200,000 1,000,000
 END
 
 # A list tries each piece, and takes up to 100 million.
-expect_exit 0 in_time "$PROGRAM" list buttons 1,000,000 2,000,000 50,000,000
+expect_exit 0 in_seconds 10 "$PROGRAM" list buttons 1,000,000 2,000,000 50,000,000
 diff - out <<'END'
 18L resin shirt button, in USD a piece
 Packed 20,000 to a carton. Prices include freight.
@@ -124,12 +120,12 @@ END
   echo 'freight-band = 20000000 30'
   echo "ladder = $(seq -s ' ' 500 500 50000000)"
 } > many
-expect_exit 0 in_time "$PROGRAM" list many
+expect_exit 0 in_seconds 10 "$PROGRAM" list many
 expect_text out ' 500  100,000,000        1.0893         1.0893'
 
 # A discount has every piece tried again, for the minimum margin, so it gets twice the time here.
 # `stet test` gives this script a draft build, which takes over three times as long as a real one.
-expect_exit 0 in_twice_the_time "$PROGRAM" list many --margin 25% --discount 5%
+expect_exit 0 in_seconds 20 "$PROGRAM" list many --margin 25% --discount 5%
 expect_text out ' 500  100,000,000        1.2449       1.1826         1.2449       1.1826'
 
 expect_exit 2 "$PROGRAM" ladder missing
