@@ -1,7 +1,9 @@
 // Reads the figures on a sheet or the command line, and writes those in a report.
 import ./numbers { Count }
 
-type Places = Int where 0 <= it <= 18  // A higher power of ten doesn't fit in an Int.
+part proofs/figures
+
+type Exponent = Int where 0 <= it <= 18  // A higher power of ten doesn't fit in an Int.
 
 spec fn is_digits(text: [u8]) -> Bool {
   every c in text { '0' <= c <= '9' }
@@ -31,25 +33,7 @@ fn parse_side(digits: [u8]) -> Int? {
   if digits.is_empty() { 0 } else { digits.parse_digits(10) }
 }
 
-// Each trailing zero multiplies a number by ten.
-proof fn zeros_scale(digits: [u8], kept: Int) {
-  require 0 <= kept <= digits.size, every at in kept..digits.size { digits[at] == '0' }
-  claim value_of_digits(digits, 10)
-    == value_of_digits(digits[..kept], 10) * pow10(digits.size - kept)
-
-  if kept < digits.size { zeros_scale(digits[..digits.size - 1], kept) }
-}
-
-// A multiple of a power of ten ends in that many zeros.
-proof fn ends_in_zeros(digits: [u8], factor: Int, zeros: Int) {
-  require is_digits(digits), 0 <= zeros <= digits.size
-  require value_of_digits(digits, 10) == factor * pow10(zeros)
-  claim every at in digits.size - zeros..digits.size { digits[at] == '0' }
-
-  if zeros > 0 { ends_in_zeros(digits[..digits.size - 1], factor, zeros - 1) }
-}
-
-fn power_of_ten(places: Places) -> Count {
+fn power_of_ten(places: Exponent) -> Count {
   claim result == pow10(places)
 
   10.pow(places)
@@ -63,7 +47,7 @@ spec fn spells_fraction(digits: [u8], units: Int, places: Int) -> Bool {
 }
 
 // Reads the digits after a point. Only zeros may follow the last place, so nothing is rounded.
-fn parse_fraction(digits: [u8], places: Places) -> Int? {
+fn parse_fraction(digits: [u8], places: Exponent) -> Int? {
   claim if result is some(units) { spells_fraction(digits, units, places) }
   claim every units: Int {
     if units <= Int.max_value() and spells_fraction(digits, units, places) { result == units }
@@ -88,7 +72,7 @@ fn parse_fraction(digits: [u8], places: Places) -> Int? {
   (try parse_side(digits[..kept])).checked_mul(power_of_ten(places - kept))
 }
 
-fn parse_units(text: [u8], places: Places) -> Int? {
+fn parse_units(text: [u8], places: Exponent) -> Int? {
   claim if result is some(units) { spells(text, units, places) }
   claim every units: Int {
     if units <= Int.max_value() and spells(text, units, places) { result == units }
@@ -115,6 +99,13 @@ pub fn parse_decimal<D: Decimal>(text: Str) -> D? {
   D.units(try parse_units(text.bytes, D.places))
 }
 
+pub fn without_commas(text: Str) -> Text {
+  claim result.bytes == text.bytes.filter(c => c != ',')
+
+  proof replace_drops_commas(text.bytes)
+  text.replace(",", "")
+}
+
 // Whether the text is the count's digits, either alone or with commas between the thousands.
 pub spec fn spells_count(text: [u8], count: Int) -> Bool {
   opaque
@@ -126,7 +117,7 @@ pub spec fn spells_count(text: [u8], count: Int) -> Bool {
 pub fn parse_count(text: Str) -> Count? {
   claim if result is some(count) { spells_count(text.bytes, count) }
 
-  count = try Count.of(try text.replace(",", "").parse_digits(10))
+  count = try Count.of(try without_commas(text).parse_digits(10))
   if text.has(',') and text != count.with_commas() { return none }
   count
 }
@@ -138,50 +129,8 @@ pub spec fn shows(text: [u8], units: Int, places: Int) -> Bool {
   spells(text.filter(c => c != ','), units, places)
 }
 
-proof fn replace_drops_commas(text: [u8]) {
-  decreases text.size
-  claim text.replace(",", "") == text.filter(c => c != ',')
-
-  if text.find_bytes(",") is some(at) {
-    replace_drops_commas(text[at + 1..])
-    filter_all(text[..at], c => c != ',')
-    filter_join(text[..at] + [','], text[at + 1..], c => c != ',')
-  } else {
-    filter_all(text, c => c != ',')
-  }
-}
-
-pub fn without_commas(text: Str) -> Text {
-  claim result.bytes == text.bytes.filter(c => c != ',')
-
-  proof replace_drops_commas(text.bytes)
-  text.replace(",", "")
-}
-
-// A figure is the same number when it's counted in a smaller place.
-pub proof fn spells_with_more_places(text: [u8], units: Int, places: Int, more: Int) {
-  require spells(text, units, places), 0 <= places <= more
-  claim spells(text, units * pow10(more - places), more)
-
-  pow10_of_sum(places, more - places)
-}
-
-proof fn padded_digits_read_back(number: Int, places: Places) {
-  require places > 0, 0 <= number < pow10(places)
-
-  spec digits = zero_padded(number, places)
-  claim is_digits(digits) and digits.size == places and value_of_digits(digits, 10) == number
-}
-
-proof fn parts_spell(whole: [u8], fraction: [u8]) {
-  require is_digits(whole), is_digits(fraction), whole.size > 0
-
-  spec units = value_of_digits(whole, 10) * pow10(fraction.size) + value_of_digits(fraction, 10)
-  claim spells(whole + ['.'] + fraction, units, fraction.size)
-}
-
 // Writes `units` of the last of this many decimal places, with commas between the thousands.
-pub fn written(units: Int, places: Places) -> Text {
+pub fn written(units: Int, places: Exponent) -> Text {
   require units >= 0
   claim shows(result.bytes, units, places)
 
