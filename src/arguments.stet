@@ -1,8 +1,8 @@
 // Reads the quantities and the options that were typed on the command line.
 import ./bad_input { BadInput }
-import ./figures
-import ./numbers { Count }
-import ./pricing { Share, Terms }
+import ./figures { spells_share }
+import ./numbers { Count, Share }
+import ./pricing { Terms }
 import ./sheet { Sheet }
 
 pub fn read_quantity(text: Str) -> Count {
@@ -23,20 +23,20 @@ pub fn read_quantities(sheet: Sheet, asked: [Text]) -> List<Count> {
 }
 
 fn read_share(option: Str, text: Str) -> Share {
-  sheet.parse_share(text) else fail BadInput.share(option, text)
+  figures.parse_share(text) else fail BadInput.share(option, text)
 }
 
 // Whether these are the sheet's terms, with the margin as it was typed if one was.
 pub spec fn have_typed_margin(terms: Terms, own: Terms, typed: Text?) -> Bool {
   text = typed else return terms == own
-  pricing.only_raises_margin(terms, own) and sheet.spells_share(text.bytes, terms.shares.min_margin)
+  pricing.only_raises_margin(terms, own) and spells_share(text.bytes, terms.shares.min_margin)
 }
 
 // Returns the terms that a list is priced on.
 pub fn read_margin(terms: Terms, typed: Text?) -> Terms {
   claim if typed is some(text) {
     succeeds
-      == (sheet.parse_share(text) is some(margin)
+      == (figures.parse_share(text) is some(margin)
         and margin >= terms.shares.min_margin
         and margin + terms.shares.commission < 100)
   }
@@ -53,7 +53,7 @@ pub fn read_margin(terms: Terms, typed: Text?) -> Terms {
 
 pub spec fn is_typed_discount(discount: Share?, typed: Text?) -> Bool {
   text = typed else return discount is none
-  discount is some(percent) and sheet.spells_share(text.bytes, percent)
+  discount is some(percent) and spells_share(text.bytes, percent)
 }
 
 pub fn read_discount(typed: Text?) -> Share? { read_share("--discount", try typed) }

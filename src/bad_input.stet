@@ -1,11 +1,12 @@
 // Every way in which a command's input can be bad, and what the user is told about it.
 import io
 import ./fair_prices { TooDeep }
+import ./figures
 import ./invoice { Invoicing, printed }
 import ./ladder
-import ./numbers { Count }
+import ./numbers { Count, Share }
 import ./price_list
-import ./pricing { Share, Terms }
+import ./pricing { Terms }
 import ./sheet { Mistake }
 
 pub type BadInput =
@@ -27,7 +28,7 @@ pub fn BadInput.message(self) -> Text {
     :sheet(file, mistake) => sheet_message(file, mistake)
     :quantity(typed) => "a quantity must be a whole number above 0, not \"{typed}\""
     :price(typed, invoicing) => "{price_rule(typed, invoicing)}, not \"{typed}\""
-    :share(option, typed) => "{option} must be {sheet.share_form}, not \"{typed}\""
+    :share(option, typed) => "{option} must be {figures.share_form}, not \"{typed}\""
     :margin_too_low(min_margin) => "--margin can't be below the sheet's min-margin of {min_margin}%"
     :margin_too_high => "commission and --margin must add up to less than 100%"
     :discount_too_deep(refusal, terms) => discount_message(refusal, terms)

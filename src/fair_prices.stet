@@ -1,10 +1,10 @@
 // Takes a discount off a list's prices for an order at the fair, and checks that they still earn
 // the sheet's minimum margin.
 import ./invoice { Invoicing, Money, Price, Total }
-import ./numbers { Count }
+import ./numbers { Count, Share }
 import ./offer
 import ./price_list { Prices, Row, are_lowest, is_covered, is_lowest }
-import ./pricing { Share, Terms, whole }
+import ./pricing { Terms, whole }
 
 part proofs/fair_prices
 

@@ -1,5 +1,5 @@
 // Reads the figures on a sheet or the command line, and writes those in a report.
-import ./numbers { Count }
+import ./numbers { Count, Percent, Share }
 
 part proofs/figures
 
@@ -97,6 +97,21 @@ pub fn parse_decimal<D: Decimal>(text: Str) -> D? {
   }
 
   D.units(try parse_units(text.bytes, D.places))
+}
+
+pub const share_form = "from 0% to 99.99%, with its % sign"
+
+pub spec fn spells_share(value: [u8], share: Share) -> Bool {
+  opaque
+
+  value.last() == '%' and spells(value[..value.size - 1].trim(), share.units, 2)
+}
+
+// The sign is required, so that 0.15 can't be meant as 15% and read as 0.15%.
+pub fn parse_share(text: Str) -> Share? {
+  claim if result is some(share) { spells_share(text.bytes, share) }
+
+  Share.of(try parse_decimal<Percent>((try text.strip_suffix("%")).trim()))
 }
 
 pub fn without_commas(text: Str) -> Text {

@@ -1,7 +1,7 @@
 // Quotes a list of quantities, and finds where those prices stop earning the margin.
 import ./invoice { Price }
-import ./numbers { Count, plus, times }
-import ./pricing { Deal, Percent, Terms }
+import ./numbers { Count, Percent, times }
+import ./pricing { Deal, Terms }
 
 part proofs/ladder
 

@@ -8,10 +8,10 @@ import ./fair_prices { TooDeep }
 import ./figures
 import ./invoice { Money }
 import ./ladder { TooManyCartons }
-import ./numbers { Count, TooLarge }
+import ./numbers { Count, Share, TooLarge }
 import ./offer { Unprintable }
 import ./price_list { Row, TooLong }
-import ./pricing { Share, Terms }
+import ./pricing { Terms }
 import ./report
 import ./sheet { Sheet }
 

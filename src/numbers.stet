@@ -2,10 +2,12 @@
 
 pub type Cny = Decimal(6)  // The exporter's own currency, which all costs are in.
 pub type Kg = Decimal(3)
+pub type Percent = Decimal(2)
 
 pub type Count = Int where it >= 1
 pub type Cost = Cny where it >= 0
 pub type Weight = Kg where it > 0
+pub type Share = Percent where 0 <= it < 100
 
 // A figure doesn't fit in 64 bits. Every sum and product of input is checked, so that such an order
 // is refused and never mispriced.

@@ -1,10 +1,7 @@
 // What an order costs, what a price earns on it, and the lowest price that earns enough.
 import ./freight { Carton, Shipment, Tariff }
 import ./invoice { Invoicing, Money, Price, Total }
-import ./numbers { Cny, Cost, Count, TooLarge, plus, times }
-
-pub type Percent = Decimal(2)
-pub type Share = Percent where 0 <= it < 100
+import ./numbers { Cny, Cost, Count, Percent, Share, TooLarge, plus, times }
 
 // What one unit of the buyer's currency brings in. A figure above 50 is likely to be a bank's quote
 // for 100 units.

@@ -5,10 +5,10 @@ import ./fair_prices
 import ./figures { shows }
 import ./invoice { Invoicing, Money, Places, Price }
 import ./ladder { Collapse, Rung }
-import ./numbers { Cost }
+import ./numbers { Cost, Percent, Share }
 import ./offer { Verdict }
 import ./price_list { Row }
-import ./pricing { Deal, Percent, Rate, Share }
+import ./pricing { Deal, Rate }
 import ./sheet { Sheet }
 
 fn rate_text(rate: Rate) -> Text { rate.text().without_trailing_zeros() }

@@ -1,14 +1,14 @@
 // Reads a cost sheet, which has a line of the form `name = value` for each setting.
-import ./figures { parse_count, parse_decimal, spells, spells_count }
+import ./figures { parse_count, parse_decimal, parse_share, spells, spells_count, spells_share }
 import ./freight { Band, Bands, BandStart, Carton, Cm, CnyPerKg, FreightRate, Length, Tariff }
 import ./invoice { Invoicing, Places, Rounding }
 import ./numbers { Cny, Cost, Count, Kg, Weight }
-import ./pricing { CnyPerUnit, Percent, PositiveCost, Rate, Rates, Share, Shares, Terms }
+import ./pricing { CnyPerUnit, PositiveCost, Rate, Rates, Shares, Terms }
 
 part sheet_meaning
 
 // The buyer sees a name, so it can't hold a private note. A # by a digit is a size, as in #3 or 5#.
-pub type Name = Text where every_hash_touches_a_digit(it.bytes)
+pub type Name = Text where not it.is_empty() and every_hash_touches_a_digit(it.bytes)
 
 fn every_hash_touches_a_digit(name: [u8]) -> Bool {
   for at, c in name {
@@ -31,8 +31,6 @@ const band_forms = "a first kg and CNY a kg, with up to 3 decimals, and then any
 const rates_form = "one or two rates above 0, with up to 8 decimals, as in 6.90 7.30. "
   + "A rate is for one unit, not 100, and can't be above 50"
 
-pub const share_form = "from 0% to 99.99%, with its % sign"
-
 table Setting     | expected: Str {
   item            | "the name of the goods"
   currency        | "the buyer's currency, such as USD"
@@ -46,8 +44,8 @@ table Setting     | expected: Str {
   weight_step_kg  | "a weight above 0, with up to 3 decimals"
   freight_band    | band_forms
   freight_minimum | "an amount of CNY from 0 up, with up to 6 decimals"
-  commission      | share_form
-  min_margin      | share_form
+  commission      | figures.share_form
+  min_margin      | figures.share_form
   exchange_rates  | rates_form
   price_decimals  | "a whole number from 0 to 6"
   total_decimals  | "a whole number from 0 to 6"
@@ -63,8 +61,16 @@ fn Entry.mistake(self, complaint: Str) -> Mistake {
   Mistake { line: @line, message: "{@setting.word()} {complaint}" }
 }
 
+fn Entry.wrong_form(self) -> Mistake { @mistake("must be {@setting.expected}") }
+
 fn Entry.parse<T: Owned>(self, parser: fn(Str) -> T?) -> T {
-  parser(@value) else fail @mistake("must be {@setting.expected}")
+  parser(@value) else fail @wrong_form()
+}
+
+fn Entry.parse_name(self) -> Name {
+  if Name.of(@value) is some(name) { return name }
+  if @value.is_empty() { fail @wrong_form() }
+  fail @mistake("has a # with no digit next to it, but a comment needs its own line")
 }
 
 // Some editors start a new line at these, so a band could look set while it's part of a comment.
@@ -137,12 +143,6 @@ fn Entries.only(self, setting: Setting) -> Entry {
 
 fn Entries.get<T: Owned>(self, setting: Setting, parser: fn(Str) -> T?) -> T {
   @only(setting).parse(parser)
-}
-
-fn Entries.name(self, setting: Setting) -> Name {
-  entry = @only(setting)
-  Name.of(entry.parse(parse_name))
-    else fail entry.mistake("has a # with no digit next to it, but a comment needs its own line")
 }
 
 // Whether these are the bands that the entries give, with none added and none lost.
@@ -229,8 +229,8 @@ fn Entries.sheet(self) -> Sheet {
   claim if succeeds { @has_bands(result.terms.tariff.bands) }
 
   Sheet {
-    item: @name(:item),
-    currency: @name(:currency),
+    item: @only(:item).parse_name(),
+    currency: @only(:currency).parse_name(),
     terms: Terms {
       piece_cost: @get(:piece_cost, value => PositiveCost.of(try parse_decimal<Cny>(value))),
       carton_cost: @get(:carton_cost, parse_cost),
@@ -280,23 +280,12 @@ pub fn parse(text: Str) -> Sheet {
   Entries.from_text(text).sheet()
 }
 
-fn parse_name(text: Str) -> Text? {
-  if text.is_empty() { none } else { text }
-}
-
 fn parse_cost(text: Str) -> Cost? { Cost.of(try parse_decimal<Cny>(text)) }
 fn parse_weight(text: Str) -> Weight? { Weight.of(try parse_decimal<Kg>(text)) }
 fn parse_length(text: Str) -> Length? { Length.of(try parse_decimal<Cm>(text)) }
 fn parse_rate(text: Str) -> Rate? { Rate.of(try parse_decimal<CnyPerUnit>(text)) }
 fn parse_places(text: Str) -> Places? { Places.of(try text.parse_digits(10)) }
 fn parse_rounding(text: Str) -> Rounding? { Rounding.all.first_where(way => way.word == text) }
-
-// The sign is required, so that 0.15 can't be meant as 15% and read as 0.15%.
-pub fn parse_share(text: Str) -> Share? {
-  claim if result is some(share) { spells_share(text.bytes, share) }
-
-  Share.of(try parse_decimal<Percent>((try text.strip_suffix("%")).trim()))
-}
 
 fn parse_words<T: Owned + Equal>(text: Str, parser: fn(Str) -> T?) -> List<T>? {
   claim if result is some(parsed) {

@@ -11,12 +11,6 @@ spec fn value_on(line: Str, setting: Setting) -> Str? {
   if name.trim() == setting.word() { value.trim() } else { none }
 }
 
-pub spec fn spells_share(value: [u8], share: Share) -> Bool {
-  opaque
-
-  value.last() == '%' and spells(value[..value.size - 1].trim(), share.units, 2)
-}
-
 spec fn spells_size(value: [u8], length: Length, width: Length, height: Length) -> Bool {
   opaque
 
