@@ -1,12 +1,15 @@
 // Quotes a list of quantities, and finds where those prices stop earning the margin.
+//
+// A collapse is an order that keeps a rung's price, opens another carton with its last piece, and
+// misses the margin. What we promise about collapses is counted in pieces, as the user sees them,
+// but the search for them counts in full cartons.
 import ./invoice { Price }
 import ./numbers { Count, Percent, times }
 import ./pricing { Deal, Terms }
 
 part proofs/ladder
 
-// The orders at a rung's price that fall short because their last piece opens another carton.
-// `first` is the smallest of them, and `worst` is the smallest one with the lowest margin.
+// A rung's collapses. `first` is the smallest, and `worst` is the smallest with the lowest margin.
 // `needs` is the highest of our quotes for them, so its price earns the margin on them all. It may
 // not be the worst one's, since margins are compared as they're shown, and totals are rounded.
 pub data Collapse { first: Deal, worst: Deal, count: Count, needs: Deal }
@@ -15,6 +18,11 @@ pub data Rung { quote: Deal, collapse: Collapse? }
 
 pub const max_cartons = 1_000_000  // The most that one of a ladder's quantities may need.
 
+// Cartons are tried one by one while the buyer waits, so no search may go further than this. It's
+// twice `max_cartons`, which is how far the top rung reaches. The figure is spelled out, so that
+// raising that limit fails a proof.
+const max_cartons_tried = 2_000_000
+
 pub data TooManyCartons { largest: Count }
 
 // Whether any of the quantities is more than a million cartons can hold.
@@ -22,37 +30,43 @@ spec fn is_over_limit(terms: Terms, quantities: [Count]) -> Bool {
   any quantity in quantities { quantity > 1_000_000 * terms.carton.pieces }
 }
 
-spec fn falls_short(terms: Terms, deal: Deal, price: Price) -> Bool {
+spec fn misses_margin(terms: Terms, deal: Deal, price: Price) -> Bool {
   opaque
 
   deal.price == price and terms.adds_up(deal) and not terms.earns_enough(deal)
 }
 
-// Whether the deal is one piece more than this many full cartons, and falls short at this price.
-spec fn is_shortfall(terms: Terms, deal: Deal, price: Price, full_cartons: Int) -> Bool {
+// Whether the deal is one piece more than this many full cartons, and misses the margin at
+// this price.
+spec fn is_collapse_after_cartons(
+  terms: Terms,
+  deal: Deal,
+  price: Price,
+  full_cartons: Int,
+) -> Bool {
   opaque
 
-  deal.quantity == full_cartons * terms.carton.pieces + 1 and falls_short(terms, deal, price)
+  deal.quantity == full_cartons * terms.carton.pieces + 1 and misses_margin(terms, deal, price)
 }
 
-// Whether the price falls short at the first piece after this many full cartons.
-spec fn collapses_after(terms: Terms, price: Price, full_cartons: Int) -> Bool {
+// Whether the price misses the margin at the first piece after this many full cartons.
+spec fn has_collapse_after_cartons(terms: Terms, price: Price, full_cartons: Int) -> Bool {
   opaque
 
-  any deal: Deal { is_shortfall(terms, deal, price, full_cartons) }
+  any deal: Deal { is_collapse_after_cartons(terms, deal, price, full_cartons) }
 }
 
-// Whether the seller should be warned of this deal: it keeps the quote's price for a larger order
-// of up to `last` pieces, its last piece opens a carton, and it misses the margin.
-spec fn is_collapse(terms: Terms, quote: Deal, last: Int, deal: Deal) -> Bool {
+// Whether the seller should be warned of this deal: it's a collapse at the quote's price, for a
+// larger order of up to `last` pieces.
+spec fn is_collapse_within_pieces(terms: Terms, quote: Deal, last: Int, deal: Deal) -> Bool {
   quote.quantity < deal.quantity <= last
     and (deal.quantity - 1) % terms.carton.pieces == 0
-    and falls_short(terms, deal, quote.price)
+    and misses_margin(terms, deal, quote.price)
 }
 
 spec fn collapse_count(terms: Terms, quote: Deal, last: Int) -> Int {
   range_list(quote.shipment.cartons, last.ceil_div(terms.carton.pieces))
-    .count(full_cartons => collapses_after(terms, quote.price, full_cartons))
+    .count(full_cartons => has_collapse_after_cartons(terms, quote.price, full_cartons))
 }
 
 // Whether `a` has a lower margin than `b`, or has the same one and is no larger.
@@ -67,16 +81,16 @@ spec fn has_right_collapse(terms: Terms, rung: Rung, last: Int) -> Bool {
 
   quote = rung.quote
   Collapse { first, worst, count, needs } = rung.collapse
-    else return every deal: Deal { not is_collapse(terms, quote, last, deal) }
-  is_collapse(terms, quote, last, first)
-    and is_collapse(terms, quote, last, worst)
+    else return every deal: Deal { not is_collapse_within_pieces(terms, quote, last, deal) }
+  is_collapse_within_pieces(terms, quote, last, first)
+    and is_collapse_within_pieces(terms, quote, last, worst)
     and count == collapse_count(terms, quote, last)
     and terms.is_quote(needs)
     and (any deal: Deal {
-      is_collapse(terms, quote, last, deal) and deal.quantity == needs.quantity
+      is_collapse_within_pieces(terms, quote, last, deal) and deal.quantity == needs.quantity
     })
     and every deal: Deal {
-      if is_collapse(terms, quote, last, deal) {
+      if is_collapse_within_pieces(terms, quote, last, deal) {
         first.quantity <= deal.quantity
           and is_as_bad(terms, worst, deal)
           and terms.is_enough_for(needs.price, deal.quantity)
@@ -91,24 +105,26 @@ fn worst_margin(terms: Terms, deal: Deal) -> Percent {
 }
 
 // Tries the price on the first piece after this many full cartons.
-fn shortfall_after(terms: Terms, price: Price, full_cartons: Count) -> Deal? {
-  // Cartons are tried one by one while the buyer waits, so no search may go further than this.
-  proved require full_cartons < 2_000_000
+fn collapse_after_cartons(terms: Terms, price: Price, full_cartons: Count) -> Deal? {
+  proved require full_cartons < max_cartons_tried
   claim if succeeds {
-    (result is not none) == collapses_after(terms, price, full_cartons)
+    (result is not none) == has_collapse_after_cartons(terms, price, full_cartons)
   }
 
-  claim if succeeds and result is some(deal) { is_shortfall(terms, deal, price, full_cartons) }
+  claim if succeeds and result is some(deal) {
+    is_collapse_after_cartons(terms, deal, price, full_cartons)
+  }
+
   claim if succeeds {
     every other: Deal {
-      if is_shortfall(terms, other, price, full_cartons) { result == other }
+      if is_collapse_after_cartons(terms, other, price, full_cartons) { result == other }
     }
   }
 
   deal = terms.deal(full_cartons * terms.carton.pieces + 1, price)
-  prove is_shortfall(terms, deal, price, full_cartons) == not terms.earns_enough(deal)
+  prove is_collapse_after_cartons(terms, deal, price, full_cartons) == not terms.earns_enough(deal)
   prove every other: Deal {
-    if is_shortfall(terms, other, price, full_cartons) { other == deal }
+    if is_collapse_after_cartons(terms, other, price, full_cartons) { other == deal }
   } by {
     pricing.deal_is_unique(terms, deal, other)
   }
@@ -118,7 +134,7 @@ fn shortfall_after(terms: Terms, price: Price, full_cartons: Count) -> Deal? {
 
 // Tries the price on the first piece after each number of full cartons in `from..to`.
 fn find_collapse(terms: Terms, price: Price, from: Count, to: Count) -> Collapse? {
-  proved require to <= 2_000_000
+  proved require to <= max_cartons_tried
   claim if succeeds { sums_up(terms, result, price, from, to) }
 
   var found: Collapse? = none
@@ -126,14 +142,14 @@ fn find_collapse(terms: Terms, price: Price, from: Count, to: Count) -> Collapse
     // What has been found so far accounts for every carton that has been tried.
     invariant sums_up(terms, found, price, from, full_cartons)
 
-    deal = shortfall_after(terms, price, full_cartons) else continue
-    proof shortfall_opens_a_carton(terms, deal, price, full_cartons)
+    deal = collapse_after_cartons(terms, price, full_cartons) else continue
+    proof collapse_opens_a_carton(terms, deal, price, full_cartons)
     needs = terms.quote(deal.quantity)
     proof pricing.price_is_enough(terms, needs)
-    if edit found is some(short) {
-      short.count += 1
-      if worst_margin(terms, deal) < worst_margin(terms, short.worst) { short.worst = deal }
-      if needs.price > short.needs.price { short.needs = needs }
+    if edit found is some(so_far) {
+      so_far.count += 1
+      if worst_margin(terms, deal) < worst_margin(terms, so_far.worst) { so_far.worst = deal }
+      if needs.price > so_far.needs.price { so_far.needs = needs }
     } else {
       found = Collapse { first: deal, worst: deal, count: 1, needs }
     }
@@ -143,7 +159,7 @@ fn find_collapse(terms: Terms, price: Price, from: Count, to: Count) -> Collapse
 }
 
 fn make_rung(terms: Terms, quote: Deal, last: Count) -> Rung {
-  proved require terms.adds_up(quote), last <= 2_000_000 * terms.carton.pieces
+  proved require terms.adds_up(quote), last <= max_cartons_tried * terms.carton.pieces
   claim if succeeds {
     result.quote == quote and has_right_collapse(terms, result, last)
   }
@@ -151,13 +167,14 @@ fn make_rung(terms: Terms, quote: Deal, last: Count) -> Rung {
   from = quote.shipment.cartons
   to = last.ceil_div(terms.carton.pieces)
 
-  // Counting in cartons, as the search does, reaches just the quantities that `is_collapse` names.
+  // Counting in cartons, as the search does, finds the same collapses as counting in pieces.
   prove every deal: Deal {
-    is_collapse(terms, quote, last, deal) == is_shortfall_in(terms, deal, quote.price, from, to)
+    is_collapse_within_pieces(terms, quote, last, deal)
+      == is_collapse_within_cartons(terms, deal, quote.price, from, to)
   }
 
   prove every deal: Deal {
-    if is_collapse(terms, quote, last, deal) {
+    if is_collapse_within_pieces(terms, quote, last, deal) {
       deal.quantity == (deal.shipment.cartons - 1) * terms.carton.pieces + 1
     }
   }
@@ -168,7 +185,7 @@ fn make_rung(terms: Terms, quote: Deal, last: Count) -> Rung {
 // The top rung has no next one to stop at, so it's tried on up to twice its cartons.
 fn top_reach(terms: Terms, quote: Deal) -> Count {
   claim if succeeds and terms.adds_up(quote) and quote.quantity <= 1_000_000 * terms.carton.pieces {
-    result <= 2_000_000 * terms.carton.pieces
+    result <= max_cartons_tried * terms.carton.pieces
   }
 
   times(times(quote.shipment.cartons, 2), terms.carton.pieces)
