@@ -4,7 +4,7 @@ import ./invoice { Invoicing, Money, Price, Total }
 import ./numbers { Count, Share }
 import ./offer
 import ./price_list { Prices, Row, are_lowest, is_covered, is_lowest }
-import ./pricing { Terms, whole }
+import ./pricing { Terms, hundred_percent }
 
 part proofs/fair_prices
 
@@ -24,7 +24,7 @@ pub fn discounted(invoicing: Invoicing, price: Price, discount: Share) -> Total 
   claim result <= price
 
   tick = invoice.tick(invoicing.price_places)
-  units = price.units.mul_div(whole - discount.units, whole, :floor) else never
+  units = price.units.mul_div(hundred_percent - discount.units, hundred_percent, :floor) else never
   Money.units(units / tick * tick)
 }
 

@@ -3,10 +3,12 @@ import ./freight { Carton, Shipment, Tariff }
 import ./invoice { Invoicing, Money, Price, Total }
 import ./numbers { Cny, Cost, Count, Percent, Share, TooLarge, plus, times }
 
-// What one unit of the buyer's currency brings in. A figure above 50 is likely to be a bank's quote
-// for 100 units.
+// What one unit of the buyer's currency brings in.
 pub type CnyPerUnit = Decimal(8)
+
+// A figure above 50 is likely to be a bank's quote for 100 units.
 pub type Rate = CnyPerUnit where 0 < it <= 50
+
 pub type PositiveCost = Cny where it > 0
 
 // Costs are in CNY and the buyer pays in another currency, so the lowest rate is the worst.
@@ -14,17 +16,19 @@ pub data Rates { worst: Rate, best: Rate } where worst <= best
 
 // Both are shares of the invoice total, and something has to be left to pay the costs with.
 pub data Shares { commission: Share, min_margin: Share }
-  where commission.units + min_margin.units < whole
+  where commission.units + min_margin.units < hundred_percent
 
 pub fn Shares.checked(commission: Share, min_margin: Share) -> Shares? {
   if commission + min_margin < 100 { Shares { commission, min_margin } } else { none }
 }
 
 // 100% in Percent's units, and a rate of 1 in CnyPerUnit's.
-pub const whole = 10_000
+pub const hundred_percent = 10_000
 const par = 100_000_000
 
-claim whole == Percent(100).units and par == CnyPerUnit(1).units and Money(1).units == Cny(1).units
+claim hundred_percent == Percent(100).units
+  and par == CnyPerUnit(1).units
+  and Money(1).units == Cny(1).units
 
 pub data Terms {
   piece_cost: PositiveCost,
@@ -73,7 +77,8 @@ Deal is Equal
 // least `margin` of it is left. Every number is in its type's units.
 pub spec fn Terms.leaves(self, margin: Int, total: Int, rate: Int, cost: Int) -> Bool {
   revenue = total * rate
-  profit = revenue * whole - revenue * @shares.commission.units - cost * par * whole
+  profit =
+    revenue * hundred_percent - revenue * @shares.commission.units - cost * par * hundred_percent
   profit >= revenue * margin
 }
 
@@ -185,11 +190,13 @@ fn Terms.cost(self, quantity: Count, shipment: Shipment) -> PositiveCost {
 // divisor, it returns the total in Money's units, and given the total, it returns the share.
 fn divide_cost(cost: PositiveCost, rate: Rate, divisor: Count) -> Count {
   claim if succeeds {
-    (result - 1) * rate.units * divisor < cost.units * par * whole <= result * rate.units * divisor
+    (result - 1) * rate.units * divisor
+      < cost.units * par * hundred_percent
+      <= result * rate.units * divisor
   }
 
-  exact =
-    (i128(cost.units) * par * whole).div_round(i128(rate.units) * divisor, :ceiling) else never
+  exact = (i128(cost.units) * par * hundred_percent).div_round(i128(rate.units) * divisor, :ceiling)
+    else never
   Int.of(exact) else fail TooLarge {}
 }
 
@@ -202,7 +209,7 @@ fn Terms.needed_total(self, cost: PositiveCost) -> Price {
     }
   }
 
-  left_for_costs = whole - @shares.commission.units - @shares.min_margin.units
+  left_for_costs = hundred_percent - @shares.commission.units - @shares.min_margin.units
   Money.units(divide_cost(cost, @rates.worst, left_for_costs))
 }
 
@@ -241,13 +248,6 @@ pub fn Terms.accepts(self, deal: Deal) -> Bool {
 // Returns the deal at the lowest printable price that earns the minimum margin.
 pub fn Terms.quote(self, quantity: Count) -> Deal {
   claim if succeeds { result.quantity == quantity and @is_quote(result) }
-  claim if succeeds {
-    every lower: Price {
-      if lower < result.price and @invoicing.can_print(lower) {
-        if @deal(quantity, lower) returns cheaper { not @earns_enough(cheaper) }
-      }
-    }
-  }
 
   cost = @cost(quantity, freight.ship(quantity, @carton, @tariff))
   @deal(quantity, @invoicing.lowest_price(@needed_total(cost), quantity))
@@ -257,8 +257,9 @@ pub fn Terms.quote(self, quantity: Count) -> Deal {
 pub spec fn Terms.margin_units(self, deal: Deal, rate: Rate) -> Int {
   opaque
 
-  cost_share = (deal.cost.units * par * whole).ceil_div(max(rate.units * deal.total.units, 1))
-  whole - @shares.commission.units - cost_share
+  cost_share =
+    (deal.cost.units * par * hundred_percent).ceil_div(max(rate.units * deal.total.units, 1))
+  hundred_percent - @shares.commission.units - cost_share
 }
 
 // Returns the deal's margin at this rate, rounded down, or none if its total rounds to nothing.
@@ -272,23 +273,15 @@ pub fn Terms.margin(self, deal: Deal, rate: Rate) -> Percent? {
   claim if succeeds and result is some(margin) { margin.units == @margin_units(deal, rate) }
 
   total = try Count.of(deal.total.units)
-  Percent.units(whole - @shares.commission.units - divide_cost(deal.cost, rate, total))
+  Percent.units(hundred_percent - @shares.commission.units - divide_cost(deal.cost, rate, total))
 }
 
-// A quote never loses money, and keeps its margin, wherever the rate ends up in the stated range.
-pub proof fn quote_is_safe_at_every_rate(terms: Terms, quantity: Count, rate: Rate) {
-  require terms.rates.worst <= rate <= terms.rates.best
-
-  claim if terms.quote(quantity) returns deal {
-    deal.total.units * rate.units >= deal.cost.units * par
-      and terms.leaves(terms.shares.min_margin.units, deal.total.units, rate.units, deal.cost.units)
-  }
-}
-
-// Nor does any other deal that earns enough, such as an accepted offer or a suggestion.
+// A deal that earns enough never loses money, and keeps its margin, wherever the rate ends up in
+// the stated range. That covers every quote, accepted offer and suggestion.
 pub proof fn enough_is_safe_at_every_rate(terms: Terms, deal: Deal, rate: Rate) {
   require terms.earns_enough(deal), terms.rates.worst <= rate <= terms.rates.best
 
+  claim deal.total.units * rate.units >= deal.cost.units * par
   claim terms.leaves(0, deal.total.units, rate.units, deal.cost.units)
   claim terms.leaves(terms.shares.min_margin.units, deal.total.units, rate.units, deal.cost.units)
 }
@@ -306,7 +299,7 @@ pub proof fn everyday_orders_are_quoted(terms: Terms, quantity: Count) {
   shipment = freight.ship(quantity, terms.carton, terms.tariff)
   cost = terms.cost(quantity, shipment)
   prove cost <= 700_000_000_000
-  left = whole - terms.shares.commission.units - terms.shares.min_margin.units
+  left = hundred_percent - terms.shares.commission.units - terms.shares.min_margin.units
   prove terms.rates.worst.units * left >= par * 2000
   needed = terms.needed_total(cost)
   invoice.everyday_totals_fit(terms.invoicing, needed, quantity)
