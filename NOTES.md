@@ -33,36 +33,52 @@
     exactly when one wouldn't.
 
 ## Other rules that a user would notice
-- Commission is paid on the whole invoice total, freight included, and isn't rounded.
-- All costs are in CNY, freight too, so the worst exchange rate is the lowest one. Export tax
-  rebates aren't modeled.
-- A shipment is never declared heavier than it is to reach a cheaper band.
-- A ladder's price is only promised for its exact quantity. Besides the collapses at a new carton,
-  the total's rounding can leave a slightly larger order in the same carton short of the margin, and
-  the ladder doesn't list those. `offer` judges any quantity exactly.
-- A price may rely on its total being rounded up, since the rounded total is what the buyer pays.
-- Only the pieces ordered count toward the cost of goods, but a part-filled carton costs a whole
-  box.
-- A round quantity is a multiple of the step that counts the buyer's quantity in three digits, such
-  as 100 for 52,345 pieces. From 1,000 cartons up, whole cartons are counted in the same way.
-- A counteroffer with more decimals than `price-decimals` is bad input, and is never rounded.
-- A total that rounds to 0 is refused, and its margin is shown as n/a.
-- Freight and cost are shown rounded up to a fen, but prices are worked out from the exact figures.
+
+### Reading a sheet and the command line
 - A sheet's lines end with LF or CR LF. Any other of Unicode's line breaks inside one, such as a
   lone CR, a vertical tab or a form feed, is bad input. That goes for a comment too, where it could
   hide a freight band.
 - A figure, on a sheet or the command line, is digits with at most one point, as in `0.5`, `.5` or
   `5.`. A sign or an exponent is bad input. Zeros past the last allowed decimal are ignored. A whole
   number, such as a quantity, can't have a point at all.
-- A sheet's numbers are never rounded. Costs take up to 6 decimals, weights and freight rates 3,
-  lengths 1, percentages 2 and exchange rates 8. A piece has to cost more than 0.
-- A band's `flat` is in lower case, with white space on both sides, and `flat 0` is allowed. The
-  message for a band in neither form gives the line's number, and shows both forms.
+- Costs take up to 6 decimals, weights and freight rates 3, lengths 1, percentages 2, exchange rates
+  8, and a counteroffer as many as `price-decimals`. A piece has to cost more than 0.
 - Besides an offer's price, only quantities, `carton-pieces` and `cm3-per-kg` may have commas, and
-  only between thousands.
-- Every bad price that has a comma gets the message about commas, even if it's also 0 or too large.
+  only between thousands. So `100,200,300` is one quantity.
+- A price with commas needs all of its decimals, since some buyers write a comma for the point. So
+  with three decimals, `0,053` and `1,250` are both refused. Every bad price that has a comma gets
+  the message about commas, even if it's also 0 or too large.
+- A band's `flat` is in lower case, with white space on both sides, and `flat 0` is allowed. Three
+  bare figures are refused, since they may be a slip such as `1 000 27.5`. The message for a band in
+  neither form gives the line's number, and shows both forms.
+- The digit that a name's `#` touches has to be one of ASCII's 0 to 9.
 - The two exchange rates may be in either order, and one alone is a fixed rate.
-- A ladder's quantities are sorted, and repeats are dropped.
+- A ladder's or a list's quantities are sorted, and repeats are dropped.
+- Only `list` takes `--margin` and `--discount`. Each needs its % sign, and one of 100% or more gets
+  the message for a badly written one, as a share would on a sheet. An option that's typed twice
+  takes its last value.
+- `--margin` can't be below `min-margin`, and has to add up to less than 100% with the commission.
+
+### Prices
+- Commission is paid on the whole invoice total, freight included, and isn't rounded.
+- All costs are in CNY, freight too, so the worst exchange rate is the lowest one. Export tax
+  rebates aren't modeled.
+- Only the pieces ordered count toward the cost of goods, but a part-filled carton costs a whole
+  box.
+- A price may rely on its total being rounded up, since the rounded total is what the buyer pays.
+- A total that rounds to 0 is refused, and its margin is shown as n/a.
+- Freight and cost are shown rounded up to a fen, but prices are worked out from the exact figures.
+- A rung's worst collapse is the smallest one with the lowest margin, as it's shown.
+- A round quantity is a multiple of the step that counts the buyer's quantity in three digits, such
+  as 100 for 52,345 pieces. From 1,000 cartons up, whole cartons are counted in the same way.
+- A discount that's too deep is bad input. The message names `--discount`, the last row that it's
+  too deep for, its price at the fair, and the lowest price that would do there. A price that rounds
+  down to 0 is too deep. The message shows that 0, though it's no price, and `offer` doesn't take
+  it.
+
+### Limits
+- A sheet's own quantities only count toward a limit when they're the ones being priced. A
+  part-filled carton counts as a carton.
 - A ladder with too many cartons is refused before anything is priced, and the message names its
   largest quantity. A figure that doesn't fit in 64 bits, over about 9.2 quintillion, isn't read as
   a quantity at all, so it's refused with the message for a badly written one.
@@ -70,9 +86,3 @@
   So an offer whose suggestions are too large to work out is bad input, and gets no verdict.
 - A list is refused as too large if any order that it covers is, at any price that's listed for it,
   since `offer` couldn't accept that order.
-- A `--margin` or a `--discount` of 100% or more gets the message for a badly written one, as a
-  share would on a sheet.
-- A discount that's too deep is bad input. The message names `--discount`, the last row that it's
-  too deep for, and the lowest price that would do there. A price that rounds down to 0 is too deep.
-  The message shows that 0, though it's no price, and `offer` doesn't take it.
-- An option that's typed twice takes its last value.
