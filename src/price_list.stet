@@ -57,7 +57,6 @@ fn lowest_price(terms: Terms, from: Count, to: Count, unit: Count) -> Price? {
   claim if succeeds and result is some(price) { is_lowest(terms, price, from, to, unit) }
 
   first = rounded_up(from, unit)
-  proof no_multiple_between(from, first - 1, unit)
   if first > to { return none }
   var deal = terms.quote(first)
   proof quote_is_lowest(terms, deal, from, unit)
@@ -112,7 +111,6 @@ fn price_onward(
 
   own = lowest_price(terms, from, to, unit)
   price = later else return own else panic("a list ends with a whole carton")
-  proof ranges_join(terms, own, price, from, to, end, unit)
   max(own else price, price)
 }
 
@@ -241,6 +239,7 @@ fn price_rows(terms: Terms, starts: [Count], end: Count) -> List<Row> {
         proof joined_row_stands_in(terms, rows[rows.size - 1], next, prices, end)
         _ = rows.pop()  // The new row takes its place and its quantities.
       } else {
+        // This is why prices fall down the list.
         proof new_row_is_dearer(terms, rows[rows.size - 1], next, prices, end)
       }
     }

@@ -26,9 +26,6 @@ proof fn replace_drops_commas(text: [u8]) {
   if text.find_bytes(",") is some(at) {
     replace_drops_commas(text[at + 1..])
     filter_all(text[..at], c => c != ',')
-    filter_join(text[..at] + [','], text[at + 1..], c => c != ',')
-  } else {
-    filter_all(text, c => c != ',')
   }
 }
 

@@ -41,25 +41,6 @@ proof fn one_more_quantity(terms: Terms, next: Deal, enough: Deal, from: Count, 
   prove enough.price >= next.price
 }
 
-proof fn ranges_join(
-  terms: Terms,
-  own: Price?,
-  later: Price,
-  from: Int,
-  to: Int,
-  end: Int,
-  unit: Count,
-) {
-  require from <= to <= end, is_lowest(terms, later, to + 1, end, unit)
-  require if own is some(price) {
-    is_lowest(terms, price, from, to, unit)
-  } else {
-    covers_none(from, to, unit)
-  }
-
-  claim is_lowest(terms, max(own else later, later), from, end, unit)
-}
-
 // Prices that hold from an earlier quantity are no lower, so if they differ, they're dearer.
 proof fn new_row_is_dearer(terms: Terms, below: Row, next: Prices, prices: Prices, end: Int) {
   require are_lowest(terms, prices, end), are_lowest(terms, next, end), shows(terms, below, next)
